@@ -1,0 +1,116 @@
+// The things that can be screwed to the table, and the room that each takes.
+import ./grid { Angle, Area, Heading, Hole }
+
+// Millimeters, to the micrometer.
+pub type Mm = Decimal(3)
+
+// Glass has to fit in the square around its hole.
+pub type Thickness = Mm where 0 < it <= 25
+
+// The longest stages in common use travel 600 mm.
+pub type Travel = Mm where 0 < it <= 600
+pub type Position = Mm where 0 <= it <= 600
+
+pub table Color | nanometers: Int {
+  violet        | 405
+  green         | 532
+  red           | 633
+  infrared      | 810
+  telecom       | 1550
+}
+
+// The colors of a source's two photons.
+pub data Source { a: Color, b: Color }
+
+pub data Glass { thickness: Thickness }
+pub data Filter { passes: Color, thickness: Thickness }
+
+// Two mirrors on a stage. At position 0 they stand over the slide's front holes.
+pub data Slide { travel: Travel, position: Position }
+  where position <= travel, "the position is past the end of the travel"
+
+pub type Part =
+  | source(Source)
+  | mirror
+  | splitter(Glass)
+  | filter(Filter)
+  | glass(Glass)
+  | slide(Slide)
+  | detector
+  | block
+
+// `turn_step` is the least that it can be turned by, in sixteenths of a turn.
+pub table Kind | prefix: Str | turn_step: Int {
+  source       | "S"         | 4
+  mirror       | "M"         | 1
+  splitter     | "BS"        | 2
+  filter       | "F"         | 2
+  glass        | "G"         | 2
+  slide        | "T"         | 4
+  detector     | "D"         | 2
+  block        | "K"         | 2
+}
+
+pub table Part.kind(self) -> Kind {
+  :source(_)   => :source
+  :mirror      => :mirror
+  :splitter(_) => :splitter
+  :filter(_)   => :filter
+  :glass(_)    => :glass
+  :slide(_)    => :slide
+  :detector    => :detector
+  :block       => :block
+}
+
+// How many holes it covers, across its face and from front to back.
+fn Part.extent(self) -> (Int, Int) {
+  match self {
+    :source(_) => (2, 2)
+    :slide(slide) => (2, 1 + slide.travel.units.ceil_div(grid.pitch_mm * 1000))
+    :mirror | :splitter(_) | :filter(_) | :glass(_) | :detector | :block => (1, 1)
+  }
+}
+
+pub type Name = Text
+  where is_name(it), "a name is a letter and then up to 11 letters, digits, - or _"
+
+fn is_name(text: Str) -> Bool {
+  1 <= text.size <= 12
+    and text[0].is_letter()
+    and text.bytes.all(byte => byte.is_letter() or byte.is_digit() or byte is '-' | '_')
+}
+
+// `hole` is the mount's only hole, or the front left one of a source or a slide, looking the way
+// that it faces.
+pub data Mount { name: Name, hole: Hole, angle: Angle, part: Part }
+  where angle % part.kind().turn_step == 0, "that kind of mount can't face that way"
+
+pub fn Mount.facing(self) -> Heading { grid.heading_at(@angle) }
+
+pub fn Mount.turned(self, is_clockwise: Bool) -> Mount {
+  step = @part.kind().turn_step
+  Mount { ..self, angle: (@angle + if is_clockwise { -step } else { step }).floor_mod(16) }
+}
+
+pub fn Mount.area(self) -> Area {
+  claim result.covers(@hole.column, @hole.row)
+
+  (width, depth) = @part.extent()
+  (side, rear) = (width - 1, depth - 1)
+  Hole { column, row } = @hole
+  match @angle / 4 {
+    0 => Area { left: column - rear, right: column, front: row - side, back: row }
+    1 => Area { left: column, right: column + side, front: row - rear, back: row }
+    2 => Area { left: column, right: column + rear, front: row, back: row + side }
+    else => Area { left: column - side, right: column, front: row, back: row + rear }
+  }
+}
+
+// The column and row of each screw. A large mount has one in each corner.
+pub fn Mount.screws(self) -> List<(Int, Int)> {
+  claim every screw in result { @area().covers(screw.0, screw.1) }
+
+  Area { left, right, front, back } = @area()
+  if left == right and front == back { return [(left, front)] }
+  [(left, front), (right, front), (left, back), (right, back)]
+}
