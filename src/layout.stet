@@ -1,0 +1,96 @@
+// The mounts on a table. Only this module can change them, and it refuses any that wouldn't fit.
+import ./grid { Hole, TableSize }
+import ./mounts { Kind, Mount, Name }
+
+pub type Layout { pub readonly size: TableSize, pub readonly mounts: List<Mount> = [] }
+  claim every mount in @mounts { @size.holds(mount.area()) }
+  claim every i in 0..@mounts.size, j in 0..@mounts.size {
+    if i != j { can_coexist(@mounts[i], @mounts[j]) }
+  }
+
+spec fn can_coexist(one: Mount, other: Mount) -> Bool {
+  not one.area().overlaps(other.area()) and one.name != other.name
+}
+
+// What the claims on Layout mean at the table, said without the test for overlap.
+pub proof fn no_hole_is_shared(layout: Layout, i: Size, j: Size, column: Int, row: Int) {
+  require i < layout.mounts.size, j < layout.mounts.size, i != j
+  claim not (layout.mounts[i].area().covers(column, row)
+    and layout.mounts[j].area().covers(column, row))
+  claim not (layout.mounts[i].screws().has((column, row))
+    and layout.mounts[j].screws().has((column, row)))
+  claim if layout.mounts[i].screws().has((column, row)) {
+    1 <= column <= layout.size.columns and 1 <= row <= layout.size.rows
+  }
+}
+
+pub type Refusal = off_table | overlaps(Name) | name_taken(Name)
+
+pub fn Refusal.reason(self) -> Text {
+  match self {
+    :off_table => "it would hang over the table's edge"
+    :overlaps(name) => "it would overlap {name}"
+    :name_taken(name) => "another mount is called {name}"
+  }
+}
+
+pub fn Layout.new(size: TableSize) -> Layout { Layout { size } }
+
+// Whether `mount` could join the table, once the one at `replacing` was taken off.
+spec fn Layout.has_room(self, mount: Mount, replacing: Size?) -> Bool {
+  @size.holds(mount.area())
+    and every i in 0..@mounts.size { replacing == i or can_coexist(mount, @mounts[i]) }
+}
+
+pub fn Layout.refusal(self, mount: Mount, replacing: Size?) -> Refusal? {
+  claim (result is none) == @has_room(mount, replacing)
+
+  area = mount.area()
+  if not @size.holds(area) { return :off_table }
+  for index, other in @mounts {
+    if replacing == index { continue }
+    if area.overlaps(other.area()) { return :overlaps(other.name) }
+    if mount.name == other.name { return :name_taken(other.name) }
+  }
+
+  none
+}
+
+pub fn Layout.add(edit self, mount: Mount) {
+  claim succeeds == (old self).has_room(mount, none)
+  claim if fails { identical(self, old self) } else { @mounts == old @mounts + [mount] }
+
+  if @refusal(mount, none) is some(refusal) { fail refusal }
+  @mounts.push(mount)
+}
+
+// Moves, turns, renames or adjusts a mount.
+pub fn Layout.replace(edit self, index: Size, mount: Mount) {
+  require index < @mounts.size
+  claim succeeds == (old self).has_room(mount, index)
+  claim if fails { identical(self, old self) } else { @mounts[index] == mount }
+  claim @mounts.size == old @mounts.size
+  claim every i in 0..@mounts.size { i == index or @mounts[i] == (old @mounts)[i] }
+
+  if @refusal(mount, index) is some(refusal) { fail refusal }
+  @mounts[index] = mount
+}
+
+pub fn Layout.remove(edit self, index: Size) {
+  require index < @mounts.size
+
+  _ = @mounts.remove(index)
+}
+
+// The index of the mount that covers a hole.
+pub fn Layout.find_at(self, hole: Hole) -> Size? {
+  @mounts.find_where(mount => mount.area().covers(hole.column, hole.row))
+}
+
+// The first of M1, M2 and so on that no mount has.
+pub fn Layout.free_name(self, kind: Kind) -> Name {
+  taken = Set.of(@mounts.map(mount => mount.name))
+  var number = 1
+  while taken.has("{kind.prefix}{number}") { number += 1 }
+  "{kind.prefix}{number}"
+}
