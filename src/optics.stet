@@ -1,0 +1,76 @@
+// What each mount does to the light that reaches it.
+import ./grid { Heading, Hole }
+import ./mounts { Color, Mount }
+
+// Light of one color, as it passes over a hole.
+pub data Ray { hole: Hole, heading: Heading, color: Color }
+
+// Whether light that reaches a mount goes on, and if not, why.
+pub table Fate | verb: Str {
+  goes_on      | "goes on from"
+  detected     | "is detected by"
+  blocked      | "is stopped by"
+  filtered_out | "is filtered out by"
+  misses_optic | "hits the housing of"
+}
+
+// The angle between the way that a mount faces and where the light comes from, in sixteenths of a
+// turn. It's 0 for a beam that's square on its face, and 8 for one from straight behind.
+fn incidence(mount: Mount, heading: Heading) -> Int {
+  ((heading.angle() - mount.angle).floor_mod(16) - 8).abs()
+}
+
+pub fn fate(mount: Mount, ray: Ray) -> Fate {
+  angle = incidence(mount, ray.heading)
+
+  // Glass only takes a beam that's square on it, since refraction would shift any other off the
+  // grid. A splitter is a cube, and faces the way that its diagonal coating does.
+  match mount.part {
+    :mirror if angle < 4 => :goes_on
+    :splitter(_) if angle is 2 | 6 => :goes_on
+    :glass(_) if angle is 0 | 8 => :goes_on
+    :filter(filter) if angle is 0 | 8 => if filter.passes == ray.color {
+      :goes_on
+    } else {
+      :filtered_out
+    }
+    :slide(_) if angle == 0 => :goes_on
+    :detector if angle <= 2 => :detected
+    :block => :blocked
+    else => :misses_optic
+  }
+}
+
+// The rays that leave a mount when this one reaches it.
+pub fn onward(mount: Mount, ray: Ray) -> List<Ray> {
+  claim result.is_empty() == (fate(mount, ray) != :goes_on)
+  claim every next in result { next.color == ray.color }
+
+  if fate(mount, ray) != :goes_on { return [] }
+  reflected = Ray { ..ray, heading: grid.heading_at(2 * mount.angle + 8 - ray.heading.angle()) }
+  match mount.part {
+    :mirror => [reflected]
+    :splitter(_) => [ray, reflected]
+    :glass(_) | :filter(_) => [ray]
+    :slide(_) => {
+      hole = if ray.hole == mount.hole { right_port(mount) } else { mount.hole }
+      [Ray { ..reflected, hole }]
+    }
+    :source(_) | :detector | :block => panic("no light goes on from these")
+  }
+}
+
+// Where a source's photons A and B start, or none for any other mount.
+pub fn photons(mount: Mount) -> (Ray, Ray)? {
+  :source(source) = mount.part else return none
+  (
+    Ray { hole: mount.hole, heading: mount.facing(), color: source.a },
+    Ray { hole: right_port(mount), heading: mount.facing(), color: source.b },
+  )
+}
+
+// The second front hole of a source or a slide that's on the table.
+fn right_port(mount: Mount) -> Hole {
+  facing = mount.facing()
+  Hole { column: mount.hole.column + facing.up, row: mount.hole.row - facing.across }
+}
