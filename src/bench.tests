@@ -1,7 +1,10 @@
 // Short ways for tests to set up a table.
+import random
+import ./beams { Beam }
 import ./grid { Angle, Column, Hole, Row, TableSize }
 import ./layout { Layout }
-import ./mounts { Glass, Mount, Name, Part, Position, Slide, Source, Travel }
+import ./mounts { Color, Filter, Glass, Mm, Mount, Name, Part, Position, Slide, Source, Travel }
+import ./optics
 
 pub const pair = Part.source(Source { a: :infrared, b: :infrared })
 pub const cube = Part.splitter(Glass { thickness: 10 })
@@ -45,4 +48,40 @@ pub fn mach_zehnder() -> List<Mount> {
     mount("M2", 6, 13, 14, :mirror),
     mount("BS2", 9, 13, 6, cube),
   ]
+}
+
+// A crowded table of 9 by 8 holes. Each mount is put on a beam and turned to pass it on, so that
+// the light is split, turned and looped many times.
+pub fn random_table(seed: Int) -> Layout {
+  var rng = random.new(u32(seed)), layout = Layout.new(TableSize { columns: 9, rows: 8 })
+  color: Color = if rng.below(2) == 0 { :red } else { :infrared }
+  layout.add(mount("S1", 2, 5, 0, :source(Source { a: color, b: :infrared }))) catch _ {
+    panic("the table is empty")
+  }
+
+  for _ in 0..20 + rng.below(40) {
+    part: Part = match rng.below(20) {
+      0..=4 => slide(20, Mm.units(rng.below(20_001)))
+      5 => :glass(Glass { thickness: Mm.units(1 + rng.below(25_000)) })
+      6 => :filter(Filter { passes: color, thickness: 2 })
+      7..=11 => :mirror
+      else => cube
+    }
+
+    traced = beams.trace_all(layout)
+    Beam { ray, flight, .. } = traced[rng.below(traced.size)]
+    if flight.steps == 0 { continue }
+
+    steps = 1 + rng.below(flight.steps)
+    (column, row) =
+      (ray.hole.column + steps * ray.heading.across, ray.hole.row + steps * ray.heading.up)
+    step = part.kind().turn_step
+    name = layout.free_name(part.kind())
+    passing = List
+      .filled_by(16 / step, turns => mount(name, column, row, turns * step, part))
+      .filter(turned => optics.fate(turned, ray) == :goes_on)
+    layout.add(rng.choice(passing) else continue) catch _ { continue }
+  }
+
+  layout
 }
