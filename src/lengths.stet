@@ -1,0 +1,46 @@
+// Lengths of path, in whole nanometers. A delay in glass counts as the length of air that would
+// take the light as long.
+import ./grid { Heading }
+import ./mounts { Color, Mm, Part }
+
+const pitch = grid.pitch_mm * 1_000_000
+const diagonal_pitch = 35_355_339
+
+pub fn between_holes(heading: Heading, steps: Size) -> Int {
+  steps * if heading.is_diagonal() { diagonal_pitch } else { pitch }
+}
+
+// The group index of N-BK7, less 1, in millionths. A photon's arrival follows the group index,
+// which is a few percent above the one that bends light.
+table excess_index(color: Color) -> Int {
+  :violet   => 582_007
+  :green    => 548_936
+  :red      => 536_742
+  :infrared => 526_265
+  :telecom  => 520_072
+}
+
+// How much longer the light takes through a part's glass than through the same thickness of air.
+// Both ways out of a splitter cube have the same glass.
+pub fn glass_delay(part: Part, color: Color) -> Int {
+  thickness = match part {
+    :splitter(glass) | :glass(glass) => glass.thickness
+    :filter(filter) => filter.thickness
+    :source(_) | :mirror | :slide(_) | :detector | :block => return 0
+  }
+
+  (thickness.units * excess_index(color) + 500) / 1000
+}
+
+// The light goes out to a slide's mirrors and back, so each micrometer of travel counts twice.
+pub const per_slide_step = 2000
+
+// The air between the hole where light enters a part and the one where it leaves.
+pub fn air_inside(part: Part) -> Int {
+  if part is :slide(slide) { pitch + slide.position.units * per_slide_step } else { 0 }
+}
+
+// To the nearest micrometer.
+pub fn in_mm(length: Int) -> Mm { Mm.units(length.sign() * ((length.abs() + 500) / 1000)) }
+
+pub fn in_picoseconds(length: Int) -> F64 { F64(length) / 299_792.458 }
