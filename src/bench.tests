@@ -50,18 +50,18 @@ pub fn mach_zehnder() -> List<Mount> {
   ]
 }
 
-// A crowded table of 9 by 8 holes. Each mount is put on a beam and turned to pass it on, so that
+// A crowded table of 14 by 12 holes. Each mount is put on a beam and turned to pass it on, so that
 // the light is split, turned and looped many times.
 pub fn random_table(seed: Int) -> Layout {
-  var rng = random.new(u32(seed)), layout = Layout.new(TableSize { columns: 9, rows: 8 })
+  var rng = random.new(u32(seed)), layout = Layout.new(TableSize { columns: 14, rows: 12 })
   color: Color = if rng.below(2) == 0 { :red } else { :infrared }
-  layout.add(mount("S1", 2, 5, 0, :source(Source { a: color, b: :infrared }))) catch _ {
+  layout.add(mount("S1", 5, 7, 0, :source(Source { a: color, b: :infrared }))) catch _ {
     panic("the table is empty")
   }
 
-  for _ in 0..20 + rng.below(40) {
+  for _ in 0..30 + rng.below(70) {
     part: Part = match rng.below(20) {
-      0..=4 => slide(20, Mm.units(rng.below(20_001)))
+      0..=4 => slide(50, Mm.units(rng.below(50_001)))
       5 => :glass(Glass { thickness: Mm.units(1 + rng.below(25_000)) })
       6 => :filter(Filter { passes: color, thickness: 2 })
       7..=11 => :mirror
@@ -84,4 +84,19 @@ pub fn random_table(seed: Int) -> Layout {
   }
 
   layout
+}
+
+// Both photons reach BS1, which is the last mount. A has 450 mm of air. B has 325 mm and
+// twice the position of T1.
+pub fn hong_ou_mandel(stage: Part) -> List<Mount> {
+  [
+    source(),
+    mount("T1", 9, 8, 8, stage),
+    mount("M1", 7, 8, 14, :mirror),
+    mount("M2", 7, 7, 2, :mirror),
+    mount("M3", 9, 7, 10, :mirror),
+    mount("M4", 13, 10, 10, :mirror),
+    mount("M5", 13, 6, 6, :mirror),
+    mount("BS1", 9, 6, 2, cube),
+  ]
 }

@@ -1,0 +1,104 @@
+// Whether a slide can make two routes the same length, and how far it has to travel.
+import ./layout { Layout }
+import ./lengths
+import ./mounts { Mm, Position, Slide }
+import ./routes { Route }
+
+// `slide` is an index in the layout. `travel` is positive toward the slide's far stop.
+pub data Move { slide: Size, to: Position, travel: Mm }
+
+// The slide would have to travel this far, which is `excess` past one of its stops.
+pub data Shortfall { slide: Size, travel: Mm, excess: Mm }
+
+pub type Verdict =
+  | matchable(Move)
+  | out_of_range(Shortfall)
+  // No slide lengthens one route more than the other.
+  | no_slide
+
+// A route's length in nanometers, if the slide at `index` stood at `micrometers`.
+spec fn length_at(route: Route, index: Size, slide: Slide, micrometers: Int) -> Int {
+  route.length() + route.passes(index) * 2 * (micrometers - slide.position.units) * 1000
+}
+
+spec fn gap_at(a: Route, b: Route, index: Size, slide: Slide, micrometers: Int) -> Int {
+  length_at(b, index, slide, micrometers) - length_at(a, index, slide, micrometers)
+}
+
+// The mount is a slide that changes the difference, and takes it through 0 between its two stops.
+spec fn can_match(layout: Layout, a: Route, b: Route, index: Size) -> Bool {
+  :slide(slide) = layout.mounts[index].part else return false
+  (near, far) = (gap_at(a, b, index, slide, 0), gap_at(a, b, index, slide, slide.travel.units))
+  near != far and min(near, far) <= 0 <= max(near, far)
+}
+
+// After the move the slide is between its stops, and the routes differ by at most a micrometer for
+// each time that one goes through it more than the other.
+spec fn closes_gap(layout: Layout, a: Route, b: Route, move: Move) -> Bool {
+  :slide(slide) = layout.mounts[move.slide].part else return false
+  0 <= move.to <= slide.travel
+    and slide.position + move.travel == move.to
+    and gap_at(a, b, move.slide, slide, move.to.units).abs()
+      <= 1000 * (b.passes(move.slide) - a.passes(move.slide)).abs()
+}
+
+spec fn is_sound(layout: Layout, a: Route, b: Route, verdict: Verdict) -> Bool {
+  :matchable(move) = verdict else return true
+  move.slide < layout.mounts.size
+    and can_match(layout, a, b, move.slide)
+    and closes_gap(layout, a, b, move)
+}
+
+// Of the slides that can match the routes, it takes the one with the shortest move. If none can, it
+// takes the one that comes nearest.
+pub fn judge(layout: Layout, a: Route, b: Route) -> Verdict {
+  claim is_sound(layout, a, b, result)
+  claim every index in 0..layout.mounts.size {
+    if can_match(layout, a, b, index) { result is :matchable(_) }
+  }
+
+  var best = Verdict.no_slide
+  for index in 0..layout.mounts.size {
+    invariant is_sound(layout, a, b, best)
+    invariant every earlier in 0..index {
+      if can_match(layout, a, b, earlier) { best is :matchable(_) }
+    }
+
+    verdict = judge_mount(layout, a, b, index)
+    if verdict.rank() < best.rank() { best = verdict }
+  }
+
+  best
+}
+
+fn Verdict.rank(self) -> (Int, Mm) {
+  match self {
+    :matchable(move) => (0, move.travel.abs())
+    :out_of_range(shortfall) => (1, shortfall.excess)
+    :no_slide => (2, 0)
+  }
+}
+
+fn judge_mount(layout: Layout, a: Route, b: Route, index: Size) -> Verdict {
+  require index < layout.mounts.size
+  claim (result is :matchable(_)) == can_match(layout, a, b, index)
+  claim is_sound(layout, a, b, result)
+
+  :slide(slide) = layout.mounts[index].part else return :no_slide
+  extra_passes = b.passes(index) - a.passes(index)
+  if extra_passes == 0 { return :no_slide }
+
+  // The routes are equal at `needed / rate` micrometers. That's kept as a fraction until it has
+  // been compared with the stops, so that rounding can't bring it into range.
+  rate = extra_passes.abs() * lengths.per_slide_step
+  gap = b.length() - a.length()
+  needed = slide.position.units * rate + if extra_passes > 0 { -gap } else { gap }
+  if 0 <= needed <= slide.travel.units * rate {
+    to = Mm.units((needed + rate / 2) / rate)
+    return :matchable(Move { slide: index, to, travel: to - slide.position })
+  }
+
+  beyond = Mm.units(if needed < 0 { needed.floor_div(rate) } else { needed.ceil_div(rate) })
+  excess = if needed < 0 { -beyond } else { beyond - slide.travel }
+  :out_of_range(Shortfall { slide: index, travel: beyond - slide.position, excess })
+}
