@@ -3,6 +3,8 @@
 // Columns count from the left and rows from the front of the table, both from 1. Angles run
 // counterclockwise from the direction in which the columns grow, as on a drawing.
 
+import json { Json }
+
 pub const pitch_mm = 25
 
 // 6 m by 2 m, which is more than the largest table that's made in one piece.
@@ -13,6 +15,8 @@ pub type Column = Int where 1 <= it <= max_columns
 pub type Row = Int where 1 <= it <= max_rows
 
 pub data Hole { column: Column, row: Row }
+
+pub Hole is Json
 
 pub Hole is Shown {
   fn text(self) -> Text { "{@column},{@row}" }

@@ -1,4 +1,5 @@
 // The things that can be screwed to the table, and the room that each takes.
+import json { Json }
 import ./grid { Angle, Area, Heading, Hole }
 
 // Millimeters, to the micrometer.
@@ -38,6 +39,8 @@ pub type Part =
   | slide(Slide)
   | detector
   | block
+
+pub Part is Json { tag = :member("kind") }
 
 // `turn_step` is the least that it can be turned by, in sixteenths of a turn.
 pub table Kind | prefix: Str | turn_step: Int {
@@ -84,6 +87,8 @@ fn is_name(text: Str) -> Bool {
 // that it faces.
 pub data Mount { name: Name, hole: Hole, angle: Angle, part: Part }
   where angle % part.kind().turn_step == 0, "that kind of mount can't face that way"
+
+pub Mount is Json { angle as "sixteenths_of_a_turn" }
 
 pub fn Mount.facing(self) -> Heading { grid.heading_at(@angle) }
 

@@ -1,0 +1,87 @@
+// What a file holds: a layout, and the two mounts between which paths are compared.
+import json { Json }
+import ./grid { TableSize }
+import ./layout { Layout }
+import ./mounts { Mount, Name, Part }
+
+// `source` and `meeting` are the names of the mounts that the user has marked.
+pub type Plan { pub readonly layout: Layout, source: Name? = none, meeting: Name? = none }
+
+pub fn Plan.new(take layout: Layout) -> Plan { Plan { layout } }
+
+pub fn Plan.add(edit self, mount: Mount) { @layout.add(mount) }
+
+// A mark follows its mount through a change of name.
+pub fn Plan.replace(edit self, index: Size, mount: Mount) {
+  name = @layout.mounts[index].name
+  @layout.replace(index, mount)
+  if @source == name { @source = mount.name }
+  if @meeting == name { @meeting = mount.name }
+}
+
+pub fn Plan.remove(edit self, index: Size) {
+  name = @layout.mounts[index].name
+  @layout.remove(index)
+  if @source == name { @source = none }
+  if @meeting == name { @meeting = none }
+}
+
+fn is_source(part: Part) -> Bool { part is :source(_) }
+fn can_be_met_at(part: Part) -> Bool { part is :splitter(_) | :detector }
+
+// Makes a mount the source or the meeting point. Returns false if it can be neither.
+pub fn Plan.mark(edit self, index: Size) -> Bool {
+  Mount { name, part, .. } = @layout.mounts[index]
+  if is_source(part) {
+    @source = name
+  } else if can_be_met_at(part) {
+    @meeting = name
+  } else {
+    return false
+  }
+
+  true
+}
+
+// Until the user marks a source, it's the first that was placed.
+pub fn Plan.source_index(self) -> Size? {
+  @layout.mounts.find_where(
+    mount => is_source(mount.part) and (@source is none or @source == mount.name)
+  )
+}
+
+pub fn Plan.meeting_index(self) -> Size? {
+  @layout.mounts.find_where(mount => can_be_met_at(mount.part) and @meeting == mount.name)
+}
+
+data Saved { size: TableSize, source: Name? = none, meeting: Name? = none, mounts: List<Mount> }
+
+Saved is Json { is_saved = true }
+
+pub fn Plan.to_json(self) -> Text {
+  saved = Saved { size: @layout.size, source: @source, meeting: @meeting, mounts: @layout.mounts }
+  json.pretty(json.encode(saved)) + "\n"
+}
+
+pub data Invalid { reason: Text }
+
+// A file may have been edited by hand, so its mounts are placed under the same rules as any others.
+pub fn Plan.from_json(bytes: [u8]) -> Plan {
+  saved = json.decode_saved<Saved>(bytes) catch e { fail Invalid { reason: "{e}" } }
+  var plan = Plan { layout: Layout(saved.size), source: saved.source, meeting: saved.meeting }
+  for mount in saved.mounts {
+    plan.add(mount) catch refusal {
+      fail Invalid { reason: "{mount.name} can't be placed: {refusal.reason()}" }
+    }
+  }
+
+  if plan.source is some(name) and plan.source_index() is none {
+    fail Invalid { reason: "no source is called {name}" }
+  }
+
+  if plan.meeting is some(name) and plan.meeting_index() is none {
+    fail Invalid { reason: "no splitter or detector is called {name}" }
+  }
+
+  plan
+}
