@@ -65,6 +65,20 @@ pub table Part.kind(self) -> Kind {
   :block       => :block
 }
 
+// What the user can adjust on it, in words.
+pub fn Part.settings(self) -> Text {
+  match self {
+    :source(source) => "A {source.a.nanometers} nm, B {source.b.nanometers} nm"
+    :splitter(cube) => "{short(cube.thickness)} mm cube"
+    :filter(filter) => "{filter.passes.nanometers} nm, {short(filter.thickness)} mm thick"
+    :glass(glass) => "{short(glass.thickness)} mm thick"
+    :slide(slide) => "at {slide.position} of {short(slide.travel)} mm"
+    :mirror | :detector | :block => ""
+  }
+}
+
+pub fn short(length: Mm) -> Text { length.text().without_trailing_zeros() }
+
 // How many holes it covers, across its face and from front to back.
 fn Part.extent(self) -> (Int, Int) {
   match self {
