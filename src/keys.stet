@@ -1,0 +1,50 @@
+// What each key does.
+import extra/term_ui as ui
+import extra/tui { Key }
+import ./app { App }
+import ./grid { Heading }
+import ./mounts { Kind }
+
+pub table placing_key(kind: Kind) -> Char {
+  :source   => 'p'
+  :mirror   => 'm'
+  :splitter => 's'
+  :filter   => 'f'
+  :glass    => 'g'
+  :slide    => 't'
+  :detector => 'd'
+  :block    => 'k'
+}
+
+const arrows: [(Key, Heading); 4] = [
+  (:left, :west),
+  (:right, :east),
+  (:up, :north),
+  (:down, :south),
+]
+
+pub fn handle(edit app: App) {
+  // A notice lasts until the next key.
+  ui.intercept_keys(_ => {
+    app.notice = none
+    false
+  })
+
+  for (key, heading) in arrows {
+    if ui.is_pressed(key) { app.move_cursor(heading, 1) }
+    if ui.is_pressed(key, mods: :shift) { app.move_cursor(heading, 5) }
+  }
+
+  if ui.is_pressed(:tab) { app.jump(is_backward: false) }
+  if ui.is_pressed(:tab, mods: :shift) { app.jump(is_backward: true) }
+  for kind in Kind.all {
+    if ui.is_pressed(:char(placing_key(kind))) { app.place(kind) }
+  }
+
+  if ui.is_pressed(:char('r')) { app.turn(is_clockwise: false) }
+  if ui.is_pressed(:char('R')) { app.turn(is_clockwise: true) }
+  if ui.is_pressed(:char('x')) or ui.is_pressed(:delete) { app.remove() }
+  if ui.is_pressed(:char('u')) { app.undo() }
+  if ui.is_pressed(:char('U')) { app.redo() }
+  if ui.is_pressed(:char('q')) { ui.quit() }
+}

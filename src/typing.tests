@@ -1,0 +1,26 @@
+// Runs the view with no terminal, for the tests of the screen.
+import extra/term_ui as ui
+import ./app { App }
+import ./bench
+import ./mounts { Mount }
+import ./plan { Plan }
+import ./view
+
+pub const up = "\x1b[A"
+pub const down = "\x1b[B"
+pub const right = "\x1b[C"
+pub const left = "\x1b[D"
+
+pub type Desk { pub app: App, pub session: ui.Session }
+
+// A screen of 80 by 24, with the cursor on hole 3,9.
+pub fn Desk.new(mounts: [Mount]) -> Desk {
+  Desk { app: App(Plan(bench.table_with(mounts))), session: ui.Session.new((80, 24)) }
+}
+
+// Returns the text on the screen afterward.
+pub fn Desk.press(edit self, keys: Str) -> ignorable Text {
+  @session.send_keys(keys)
+  frame = @session.render((edit provider) => with ui.View = edit provider { view.show(edit @app) })
+  frame.text()
+}
