@@ -13,6 +13,7 @@ pub type App {
   pub readonly light: Frozen<Light>,
   pub readonly cursor: Hole,
   pub notice: Notice? = none,
+  pub save_problem: Text? = none,
   past: List<Frozen<Plan>> = [],
   undone: List<Frozen<Plan>> = [],
 }

@@ -1,38 +1,93 @@
-// These tests run the real main on a fake terminal. Time is simulated, so waiting takes no time.
-import sockets { FakeSignals }
-import system { FakeEnv, FakeLog, FakeStdin, FakeStdout }
-import unix { FakeTerminal }
+// These tests run the real main on a simulated machine.
+import tasks
+import extra/tui
+import server/scenarios {
+  HostProcess, becomes_true, read_file, run_command, start_command, write_file,
+}
+import ./plan { Plan }
 
-with Env = FakeEnv.new(),
-  Log = FakeLog.new(),
-  Signals = FakeSignals.new(),
-  Stdin = FakeStdin { input: [], stays_open: true },
-  Stdout, Console = FakeStdout.new(),
-  Terminal = FakeTerminal.new()
-
-test "q quits, and the terminal is put back" {
-  // If the q were lost, the program would rightly keep running.
-  run_as_written()
-  Stdin.after(1s, "m")
-  Stdin.after(2s, "q")
-  expect main() == 0 and Terminal.mode is :normal
-  expect Stdout.out.contains("mirror on hole")
+fn screen(process: HostProcess) -> Text {
+  var pane = tui.Pane.new(80, 24, 0)
+  _ = pane.push(process.terminal_output().bytes)
+  pane.frame(0).text()
 }
 
-test "Ctrl-C isn't a success" {
-  run_as_written()
-  Stdin.after(1s, "\x03")
-  expect main() == 130
+// Types the keys, and waits for the screen to show the text.
+fn press(process: HostProcess, keys: Str, expected: Str) {
+  process.type_text(keys)
+  expect becomes_true(5s, () => screen(process).contains(expected))
 }
 
-test "the terminal is put back after SIGTERM" {
-  run_as_written()  // If the signal were lost, the program would rightly keep running.
-  Signals.after(1s, :term)
-  _ = main()
-  expect Terminal.mode is :normal and Signals.exit_signal == :term
+fn start(arguments: Str = "lab.json") -> HostProcess {
+  process = start_command(arguments, has_terminal: true)
+  press(process, "", "quit")
+  process
 }
 
-test "it says so if there's no terminal" {
-  Terminal.attached = false
-  expect main() == 1 and Log.lines.any(line => line.contains("can't use the terminal"))
+fn names_in(text: Str) -> List<Text> {
+  plan = Plan.from_json(text) catch invalid { panic("{invalid.reason}") }
+  plan.layout.mounts.map(mount => "{mount.name}")
+}
+
+fn saved_names() -> List<Text> { names_in(read_file("lab.json") else return []) }
+
+fn on_machine(scene: fn()) { scenarios.run(main, autostart: false, scene) }
+
+test "the last change is saved however the program is stopped, and is there next time"
+    with scenarios {
+  (keys, exit_code) = each(("q", 0), ("\x03", 130), ("", 143))
+  on_machine(() => {
+    process = start("lab.json --columns 10 --rows 6")
+    press(process, "m", "M1: mirror")
+    if keys.is_empty() { process.signal(:term) } else { process.type_text(keys) }
+    expect process.wait_for_exit(10s) == exit_code
+
+    again = start()
+    press(again, "", "M1: mirror on hole 3,3")
+    press(again, "q", "")
+  })
+}
+
+test "a change is saved within a moment, so it survives a kill" with scenarios {
+  on_machine(() => {
+    process = start()
+    press(process, "m", "M1: mirror")
+    _ = tasks.sleep(1s)
+    process.signal(:kill)
+    expect saved_names() == ["M1"]
+  })
+}
+
+test "a second window doesn't overwrite the first, and hands back its own layout" with scenarios {
+  on_machine(() => {
+    (first, second) = (start(), start())
+    first.type_text("m")
+    second.type_text("d")
+    _ = tasks.sleep(3s)
+    (winner, loser) = if saved_names() == ["M1"] { ("M1", second) } else { ("D1", first) }
+    press(loser, "", "NOT SAVED: something else has changed the file")
+    first.type_text("q")
+    second.type_text("q")
+    expect loser.wait_for_exit(10s) == 1 and saved_names() == [winner]
+    expect loser.terminal_output()
+      .contains(if winner == "M1" { `"name": "D1"` } else { `"name": "M1"` })
+  })
+}
+
+test "a damaged file is refused, and left as it is" with scenarios {
+  on_machine(() => {
+    write_file("lab.json", "\{")
+    result = run_command("lab.json")
+    expect result.exit_code == 1 and result.stderr.contains("that isn't a valid layout")
+    expect read_file("lab.json") == "\{"
+  })
+}
+
+test "it says so if there's no terminal, or the table's size is out of range" with scenarios {
+  on_machine(() => {
+    result = run_command("lab.json")
+    expect result.exit_code == 1 and result.stderr.contains("can't use the terminal")
+    expect run_command("lab.json {each("--rows 0", "--columns 241")}").exit_code == 2
+    expect read_file("lab.json") is none
+  })
 }

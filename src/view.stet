@@ -15,7 +15,11 @@ pub fn show(edit app: App) {
   ui.canvas((edit frame) => drawing.draw(edit frame, app.light.value, Marks { cursor: app.cursor }))
   status_line(app)
   hint_line(hints_here(app))
-  hint_line([("Tab", "next mount"), ("u", "undo"), ("q", "quit")])
+  if app.save_problem is some(problem) {
+    ui.label("NOT SAVED: {problem}", style: glyphs.flag)
+  } else {
+    hint_line([("Tab", "next mount"), ("u", "undo"), ("q", "quit")])
+  }
 }
 
 fn status_line(app: App) {

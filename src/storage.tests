@@ -1,0 +1,29 @@
+import sim
+import system { FakeDisk }
+import ./bench
+
+with Fs, Disk, FileInfo, FileControl = FakeDisk.new()
+
+const size = TableSize { columns: 24, rows: 18 }
+
+fn version(mounts: Size) -> Frozen<Plan> {
+  Frozen.of(Plan(bench.table_with(bench.ring()[..mounts])))
+}
+
+test "failed saves leave a whole layout, and don't stand in the way of the next" {
+  var file = open("lab.json", size).1
+  file.save("lab.json", version(1))
+  simulate(() => {
+    for mounts in 2..=4 {
+      file.save("lab.json", version(mounts)) catch _ {}
+    }
+  })
+
+  left = open("lab.json", size).0
+  expect [1, 2, 3, 4].any(mounts => left == version(mounts).value)
+
+  // As after an undo.
+  file.save("lab.json", version(1))
+  Disk.restart(Sim.below(9))
+  expect open("lab.json", size).0 == version(1).value
+}
