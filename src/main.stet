@@ -7,19 +7,22 @@ import screen_io { ScreenIo }
 import system
 import terminal
 import extra/term_ui as ui
-import ./app { App }
+import ./app { App, Notice }
+import ./export
 import ./grid { Column, Row, TableSize }
+import ./layout { Layout }
 import ./storage { PlanFile }
 import ./view
 
 // Lays out mirrors, splitters and detectors on an optical table, and compares two photons' paths.
 data Options {
   file: cli.File,
+  export: cli.File?,     // where the e key writes the hole positions, in place of holes.csv
   columns: Column = 24,  // holes from left to right, if FILE is new
   rows: Row = 18,        // holes from front to back, if FILE is new
 }
 
-Options is cli.Cli { file as "FILE" }
+Options is cli.Cli { file as "FILE", export as "--export CSV" }
 
 // How long the program has to finish after a signal such as SIGTERM.
 const time_to_stop = 5s
@@ -28,9 +31,8 @@ const save_interval = 250ms
 
 type State { app: App, file: PlanFile }
 
-// Work goes on after a failed save, with a warning, and the save is tried again.
-fn autosave(path: Path, edit state: State) {
-  if state.file.holds(state.app.plan.value) or not ui.every("save", save_interval) { return }
+// Work goes on after a failure, with a warning, and the save is tried again.
+fn save(path: Path, edit state: State) {
   state.file.save(path, state.app.plan) catch problem {
     state.app.save_problem = problem.reason
     return
@@ -39,16 +41,43 @@ fn autosave(path: Path, edit state: State) {
   state.app.save_problem = none
 }
 
+fn export_holes(options: Options, layout: Layout) -> Notice {
+  path: Path = options.export?.path() else "holes.csv"
+  {
+    // Until the layout's file exists, there's no telling whether the two names are one file.
+    if not io.exists(options.file.path()) { return :refused("Not exported: nothing is saved yet.") }
+    if io.is_same_file(path, options.file.path()) {
+      return :refused("Not exported: that would overwrite the layout.")
+    }
+
+    io.save(path, export.to_csv(layout))
+  } catch e {
+    return :refused("Not exported: {e.unquoted()}")
+  }
+
+  :done("Exported {layout.mounts.size.with_noun("mount", "mounts")} to {path.display()}.")
+}
+
+// The view, and the two things that it leaves to this module because they need files.
+fn show(options: Options, edit state: State) {
+  view.show(edit state.app)
+  if not state.file.holds(state.app.plan.value) and ui.every("save", save_interval) {
+    save(options.file.path(), edit state)
+  }
+
+  if ui.is_pressed(:char('e')) {
+    save(options.file.path(), edit state)
+    state.app.notice = export_holes(options, state.app.plan.layout)
+  }
+}
+
 // Takes over the terminal, runs the view until it ends, and then puts the terminal back.
 fn run_on_screen(options: Options, edit state: State) -> ui.Ending {
   (ending, received) = terminal.full_screen(time_to_stop, screen => with ScreenIo = screen.io() {
     ui.run(
       edit state,
       ui.Options { uses_mouse: false },
-      (edit draft, edit provider) => with ui.View = edit provider {
-        view.show(edit draft.app)
-        autosave(options.file.path(), edit draft)
-      },
+      (edit draft, edit provider) => with ui.View = edit provider { show(options, edit draft) },
     )
   })
 

@@ -91,3 +91,23 @@ test "it says so if there's no terminal, or the table's size is out of range" wi
     expect read_file("lab.json") is none
   })
 }
+
+test "e exports the holes that are on the screen" with scenarios {
+  (arguments, name) = each(("", "holes.csv"), (" --export build.csv", "build.csv"))
+  on_machine(() => {
+    process = start("lab.json" + arguments)
+    press(process, "me", "Exported 1 mount to {name}.")
+    exported = read_file(name) else panic("it wasn't written")
+    expect exported.lines()[1].replace("\"", "") == "M1,mirror,3,9,50,200,135,(3,9),"
+  })
+}
+
+test "an export never replaces the layout, and says so if it fails" with scenarios {
+  (target, reason) = each(("./lab.json", "would overwrite the layout"), ("no/such.csv", "no such"))
+  on_machine(() => {
+    process = start("lab.json --export {target}")
+    press(process, "e", "Not exported: nothing is saved yet.")
+    press(process, "me", reason)
+    expect saved_names() == ["M1"]
+  })
+}

@@ -18,7 +18,7 @@ pub fn show(edit app: App) {
   if app.save_problem is some(problem) {
     ui.label("NOT SAVED: {problem}", style: glyphs.flag)
   } else {
-    hint_line([("Tab", "next mount"), ("u", "undo"), ("q", "quit")])
+    hint_line([("Tab", "next mount"), ("u", "undo"), ("e", "export"), ("q", "quit")])
   }
 }
 
