@@ -1,7 +1,8 @@
 // The state of the editor, and what the user can do to it. It knows nothing of keys or files.
+import ./comparison { Comparison, RouteNumbers }
 import ./grid { Heading, Hole }
 import ./light { Light }
-import ./mounts { Kind, Mount }
+import ./mounts { Kind, Mount, Slide }
 import ./placing
 import ./plan { Plan }
 
@@ -11,16 +12,20 @@ pub type Notice = done(Text) | refused(Text)
 pub type App {
   pub readonly plan: Frozen<Plan>,
   pub readonly light: Frozen<Light>,
+  pub readonly comparison: Frozen<Comparison>,
   pub readonly cursor: Hole,
   pub notice: Notice? = none,
   pub save_problem: Text? = none,
+  route_numbers: RouteNumbers = RouteNumbers {},
   past: List<Frozen<Plan>> = [],
   undone: List<Frozen<Plan>> = [],
 }
 
 pub fn App.new(take plan: Plan) -> App {
   cursor = Hole { column: min(3, plan.layout.size.columns), row: plan.layout.size.rows.ceil_div(2) }
-  App { light: Frozen.of(Light(plan.layout)), plan: Frozen.of(plan), cursor }
+  light = Light(plan.layout)
+  compared = comparison.compare(plan, light, RouteNumbers {})
+  App { plan: Frozen.of(plan), light: Frozen.of(light), comparison: Frozen.of(compared), cursor }
 }
 
 fn App.refuse(edit self, reason: Str) { @notice = :refused(reason) }
@@ -29,6 +34,11 @@ fn App.refuse(edit self, reason: Str) { @notice = :refused(reason) }
 fn App.switch_to(edit self, take plan: Frozen<Plan>) {
   @plan = plan
   @light = Frozen.of(Light(@plan.layout))
+  @compare()
+}
+
+fn App.compare(edit self) {
+  @comparison = Frozen.of(comparison.compare(@plan.value, @light.value, @route_numbers))
 }
 
 fn App.commit(edit self, take changed: Plan) {
@@ -106,4 +116,42 @@ fn App.change_selected(edit self, mount: Mount) {
 pub fn App.turn(edit self, is_clockwise: Bool) {
   mount = @selected() else return @refuse(no_mount)
   @change_selected(mount.turned(is_clockwise))
+}
+
+// Makes the selected mount the source or the meeting point.
+pub fn App.mark(edit self) {
+  index = @plan.layout.find_at(@cursor) else return @refuse(no_mount)
+  var changed = copy @plan.value
+  if not changed.mark(index) {
+    return @refuse("Only a source, a splitter or a detector can be marked.")
+  }
+
+  if changed != @plan.value { @route_numbers = RouteNumbers {} }
+  @commit(changed)
+}
+
+pub type Photon = a | b
+
+// Goes on to a photon's next longer route, or back to a shorter one.
+pub fn App.change_route(edit self, photon: Photon, is_longer: Bool) {
+  :paths(paths) = @comparison.value else return @refuse("No paths are being compared.")
+  found = (if photon is :a { paths.a } else { paths.b })
+    else return @refuse("That photon doesn't arrive.")
+  if is_longer and not found.has_more { return @refuse("That photon has no longer route.") }
+  if not is_longer and found.number == 1 { return @refuse("That photon has no shorter route.") }
+
+  number = found.number + if is_longer { 1 } else { -1 }
+  if photon is :a { @route_numbers.a = number } else { @route_numbers.b = number }
+  @compare()
+}
+
+// Moves the slide to where the two paths are equal.
+pub fn App.match_paths(edit self) {
+  if @comparison.value is :paths(paths) and paths.verdict is some(:matchable(move)) {
+    mount = @plan.layout.mounts[move.slide]
+    :slide(slide) = mount.part else panic("a verdict names a slide")
+    _ = @replace(move.slide, Mount { ..mount, part: :slide(Slide { ..slide, position: move.to }) })
+  } else {
+    @refuse("The paths aren't matchable.")
+  }
 }

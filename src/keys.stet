@@ -44,6 +44,12 @@ pub fn handle(edit app: App) {
   if ui.is_pressed(:char('r')) { app.turn(is_clockwise: false) }
   if ui.is_pressed(:char('R')) { app.turn(is_clockwise: true) }
   if ui.is_pressed(:char('x')) or ui.is_pressed(:delete) { app.remove() }
+  if ui.is_pressed(:char('*')) { app.mark() }
+  if ui.is_pressed(:char('=')) { app.match_paths() }
+  if ui.is_pressed(:char('a')) { app.change_route(:a, is_longer: true) }
+  if ui.is_pressed(:char('A')) { app.change_route(:a, is_longer: false) }
+  if ui.is_pressed(:char('b')) { app.change_route(:b, is_longer: true) }
+  if ui.is_pressed(:char('B')) { app.change_route(:b, is_longer: false) }
   if ui.is_pressed(:char('u')) { app.undo() }
   if ui.is_pressed(:char('U')) { app.redo() }
   if ui.is_pressed(:char('q')) { ui.quit() }

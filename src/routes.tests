@@ -1,5 +1,4 @@
 import ./bench { mount, slide, table_with }
-import ./grid { Hole }
 import ./layout { Layout }
 import ./mounts { Filter, Glass, Mount }
 

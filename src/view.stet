@@ -1,4 +1,5 @@
-// The screen: the table, a line on the hole under the cursor, and the keys that apply there.
+// The screen: the table, the panel, a line on the hole under the cursor, and the keys that apply
+// there.
 import extra/term_ui as ui
 import extra/tui { Run, Style }
 import ./app { App }
@@ -7,18 +8,37 @@ import ./glyphs
 import ./grid
 import ./keys
 import ./mounts { Kind }
+import ./panel
 
 // This runs again after every key or timer, so change the state only inside a handler, such as
 // `if ui.is_pressed(…)`.
 pub fn show(edit app: App) {
   keys.handle(edit app)
-  ui.canvas((edit frame) => drawing.draw(edit frame, app.light.value, Marks { cursor: app.cursor }))
+  ui.row(height: :fill, gap: 1, () => {
+    ui.canvas((edit frame) => drawing.draw(edit frame, app.light.value, marks(app)))
+    panel.show(app.light.value, app.comparison.value)
+  })
+
   status_line(app)
   hint_line(hints_here(app))
   if app.save_problem is some(problem) {
     ui.label("NOT SAVED: {problem}", style: glyphs.flag)
   } else {
-    hint_line([("Tab", "next mount"), ("u", "undo"), ("e", "export"), ("q", "quit")])
+    hint_line([
+      ("Tab", "next mount"),
+      ("a b", "next route"),
+      ("u", "undo"),
+      ("e", "export"),
+      ("q", "quit"),
+    ])
+  }
+}
+
+fn marks(app: App) -> Marks {
+  Marks {
+    cursor: app.cursor,
+    heavy_beams: if app.comparison.value is :paths(paths) { paths.beams() } else { Set() },
+    meeting: app.plan.value.meeting_index(),
   }
 }
 
@@ -41,11 +61,16 @@ fn describe_cursor(app: App) -> Text {
 type Hint = (Text, Text)
 
 fn hints_here(app: App) -> List<Hint> {
-  if app.selected() is none {
-    return Kind.all.map(kind => ("{keys.placing_key(kind)}", "{kind.name}"))
+  mount =
+    app.selected() else return Kind.all.map(kind => ("{keys.placing_key(kind)}", "{kind.name}"))
+  var hints: List<Hint> = [("r R", "turn"), ("x", "remove")]
+  match mount.part {
+    :source(_) => hints.push(("*", "compare its pair"))
+    :splitter(_) | :detector => hints.push(("*", "meet here"))
+    :mirror | :filter(_) | :glass(_) | :slide(_) | :block => {}
   }
 
-  [("r R", "turn"), ("x", "remove")]
+  hints
 }
 
 fn hint_line(hints: [Hint]) {
