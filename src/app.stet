@@ -1,12 +1,16 @@
 // The state of the editor, and what the user can do to it. It knows nothing of keys or files.
+import ./adjusting { Field }
 import ./comparison { Comparison, RouteNumbers }
 import ./grid { Heading, Hole }
 import ./light { Light }
-import ./mounts { Kind, Mount, Slide }
+import ./mounts { Kind, Mm, Mount, Slide }
 import ./placing
 import ./plan { Plan }
 
 pub type Notice = done(Text) | refused(Text)
+
+// A question about the selected mount.
+pub data Prompt { field: Field, typed: Text = "", problem: Text? = none }
 
 // The large values are Frozen, since the whole App is copied for each key.
 pub type App {
@@ -15,6 +19,7 @@ pub type App {
   pub readonly comparison: Frozen<Comparison>,
   pub readonly cursor: Hole,
   pub notice: Notice? = none,
+  pub prompt: Prompt? = none,
   pub save_problem: Text? = none,
   route_numbers: RouteNumbers = RouteNumbers {},
   past: List<Frozen<Plan>> = [],
@@ -116,6 +121,37 @@ fn App.change_selected(edit self, mount: Mount) {
 pub fn App.turn(edit self, is_clockwise: Bool) {
   mount = @selected() else return @refuse(no_mount)
   @change_selected(mount.turned(is_clockwise))
+}
+
+pub fn App.recolor(edit self, is_photon_b: Bool) {
+  mount = @selected() else return @refuse(no_mount)
+  @change_selected(adjusting.recolored(mount, is_photon_b) catch e { return @refuse(e.reason) })
+}
+
+pub fn App.nudge(edit self, distance: Mm) {
+  mount = @selected() else return @refuse(no_mount)
+  @change_selected(adjusting.nudged(mount, distance) catch e { return @refuse(e.reason) })
+}
+
+// Asks for the first of these fields that the selected mount has.
+pub fn App.ask(edit self, fields: [Field]) {
+  mount = @selected() else return @refuse(no_mount)
+  field = fields.first_where(each => adjusting.value_of(mount, each) is not none)
+    else return @refuse("{mount.name} has no such setting.")
+  @prompt = Prompt { field }
+}
+
+// An empty answer keeps the old value, and a bad one leaves the question open.
+pub fn App.answer(edit self) {
+  prompt = @prompt.take() else return
+  if prompt.typed.is_blank() { return }
+  mount = @selected() else panic("the cursor stays put while a prompt is open")
+  changed = adjusting.with_value(mount, prompt.field, prompt.typed) catch e {
+    @prompt = Prompt { ..prompt, problem: e.reason }
+    return
+  }
+
+  @change_selected(changed)
 }
 
 // Makes the selected mount the source or the meeting point.

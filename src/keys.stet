@@ -44,6 +44,13 @@ pub fn handle(edit app: App) {
   if ui.is_pressed(:char('r')) { app.turn(is_clockwise: false) }
   if ui.is_pressed(:char('R')) { app.turn(is_clockwise: true) }
   if ui.is_pressed(:char('x')) or ui.is_pressed(:delete) { app.remove() }
+  if ui.is_pressed(:char('n')) { app.ask([:label]) }
+  if ui.is_pressed(:char('v')) { app.ask([:thickness, :position]) }
+  if ui.is_pressed(:char('l')) { app.ask([:travel]) }
+  if ui.is_pressed(:char('c')) { app.recolor(is_photon_b: false) }
+  if ui.is_pressed(:char('C')) { app.recolor(is_photon_b: true) }
+  if ui.is_pressed(:char('+')) { app.nudge(1) }
+  if ui.is_pressed(:char('-')) { app.nudge(-1) }
   if ui.is_pressed(:char('*')) { app.mark() }
   if ui.is_pressed(:char('=')) { app.match_paths() }
   if ui.is_pressed(:char('a')) { app.change_route(:a, is_longer: true) }

@@ -3,6 +3,7 @@
 import extra/term_ui as ui
 import extra/tui { Run, Style }
 import ./app { App }
+import ./dialogs
 import ./drawing { Marks }
 import ./glyphs
 import ./grid
@@ -24,14 +25,10 @@ pub fn show(edit app: App) {
   if app.save_problem is some(problem) {
     ui.label("NOT SAVED: {problem}", style: glyphs.flag)
   } else {
-    hint_line([
-      ("Tab", "next mount"),
-      ("a b", "next route"),
-      ("u", "undo"),
-      ("e", "export"),
-      ("q", "quit"),
-    ])
+    hint_line(general_hints)
   }
+
+  dialogs.show(edit app)
 }
 
 fn marks(app: App) -> Marks {
@@ -60,17 +57,29 @@ fn describe_cursor(app: App) -> Text {
 // A key, and what it does.
 type Hint = (Text, Text)
 
+const general_hints: List<Hint> = [
+  ("Tab", "next mount"),
+  ("a b", "next route"),
+  ("u", "undo"),
+  ("e", "export"),
+  ("q", "quit"),
+]
+
 fn hints_here(app: App) -> List<Hint> {
   mount =
     app.selected() else return Kind.all.map(kind => ("{keys.placing_key(kind)}", "{kind.name}"))
-  var hints: List<Hint> = [("r R", "turn"), ("x", "remove")]
-  match mount.part {
-    :source(_) => hints.push(("*", "compare its pair"))
-    :splitter(_) | :detector => hints.push(("*", "meet here"))
-    :mirror | :filter(_) | :glass(_) | :slide(_) | :block => {}
+  own: List<Hint> = match mount.part {
+    :source(_) => [("c C", "color A, B"), ("*", "compare its pair")]
+    :splitter(_) => [("v", "thickness"), ("*", "meet here")]
+    :filter(_) => [("c", "color"), ("v", "thickness")]
+    :glass(_) => [("v", "thickness")]
+    :slide(_) => [("+ -", "1 mm"), ("v", "position"), ("l", "travel")]
+    :detector => [("*", "meet here")]
+    :mirror | :block => []
   }
 
-  hints
+  common: List<Hint> = [("r R", "turn"), ("x", "remove"), ("n", "name")]
+  common + own
 }
 
 fn hint_line(hints: [Hint]) {

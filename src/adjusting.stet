@@ -1,0 +1,96 @@
+// Changes to one mount's name and settings. Each returns the changed mount, or fails with why not.
+import ./mounts { Color, Filter, Glass, Mm, Mount, Name, Slide, Source, Thickness, Travel }
+
+pub data Rejected { reason: Text }
+
+// What can be typed in.
+pub table Field | title: Str {
+  label         | "Name"
+  thickness     | "Thickness in mm"
+  position      | "Position in mm"
+  travel        | "Travel in mm"
+}
+
+// The field's present value, or none if this kind of mount doesn't have it.
+pub fn value_of(mount: Mount, field: Field) -> Text? {
+  match (field, mount.part) {
+    (:label, _) => "{mount.name}"
+    (:thickness, :splitter(glass) | :glass(glass)) => mounts.short(glass.thickness)
+    (:thickness, :filter(filter)) => mounts.short(filter.thickness)
+    (:position, :slide(slide)) => mounts.short(slide.position)
+    (:travel, :slide(slide)) => mounts.short(slide.travel)
+    else => none
+  }
+}
+
+pub fn with_value(mount: Mount, field: Field, typed: Str) -> Mount {
+  require value_of(mount, field) is not none
+
+  if field is :label {
+    name = Name.of(typed.trim())
+      else fail Rejected { reason: "Use a letter, then up to 11 letters, digits, - or _." }
+    return Mount { ..mount, name }
+  }
+
+  // An Austrian writes 12,7.
+  length = Mm.read(typed.trim().replace(",", "."))
+    else fail Rejected { reason: "Type a number with up to 3 decimals." }
+  part: mounts.Part = match mount.part {
+    :splitter(_) => :splitter(Glass { thickness: as_thickness(length) })
+    :glass(_) => :glass(Glass { thickness: as_thickness(length) })
+    :filter(filter) => :filter(Filter { ..filter, thickness: as_thickness(length) })
+    :slide(slide) if field is :travel => :slide(with_travel(slide, length))
+    :slide(slide) => :slide(with_position(slide, length))
+    :source(_) | :mirror | :detector | :block => panic("these have no lengths")
+  }
+
+  Mount { ..mount, part }
+}
+
+fn as_thickness(length: Mm) -> Thickness {
+  Thickness.of(length)
+    else fail Rejected { reason: "Glass is more than 0 and at most 25 mm thick." }
+}
+
+fn with_travel(slide: Slide, length: Mm) -> Slide {
+  travel = Travel.of(length)
+    else fail Rejected { reason: "A slide travels more than 0 and at most 600 mm." }
+  if travel < slide.position {
+    fail Rejected {
+      reason: "It stands at {mounts.short(slide.position)} mm. Move it forward first.",
+    }
+  }
+
+  Slide { ..slide, travel }
+}
+
+fn with_position(slide: Slide, position: Mm) -> Slide {
+  if not (0 <= position <= slide.travel) {
+    fail Rejected { reason: "Its stops are at 0 and {mounts.short(slide.travel)} mm." }
+  }
+
+  Slide { ..slide, position }
+}
+
+// Moves a slide by this much, or up to its stop.
+pub fn nudged(mount: Mount, distance: Mm) -> Mount {
+  :slide(slide) = mount.part else fail Rejected { reason: "{mount.name} isn't a slide." }
+  Mount {
+    ..mount,
+    part: :slide(with_position(slide, (slide.position + distance).clamp(0, slide.travel))),
+  }
+}
+
+// Gives the next color to a filter, or to one of a source's photons.
+pub fn recolored(mount: Mount, is_photon_b: Bool) -> Mount {
+  part: mounts.Part = match mount.part {
+    :source(source) if is_photon_b => :source(Source { ..source, b: next_color(source.b) })
+    :source(source) => :source(Source { ..source, a: next_color(source.a) })
+    :filter(filter) => :filter(Filter { ..filter, passes: next_color(filter.passes) })
+    else => fail Rejected { reason: "{mount.name} has no color." }
+  }
+
+  Mount { ..mount, part }
+}
+
+fn next_color(color: Color) -> Color { Color.all[(Int(color) + 1) % Color.all.size] }

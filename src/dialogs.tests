@@ -1,0 +1,61 @@
+import ./bench { mount }
+import ./typing { Desk, right }
+
+test "a mount is renamed, and what's typed isn't taken for commands" {
+  var desk = Desk([mount("M1", 9, 9, 0, :mirror)])
+  expect desk.press("dn").contains("Name, now D1:")
+  expect desk.press("quix\r").contains("quix: detector") and not desk.session.has_quit()
+  expect desk.press("nM1\r").contains("quix stays as it is: another mount is called M1.")
+  expect desk.press("n=1\r").contains("Use a letter")
+  expect desk.press("\x1b").contains("quix: detector") and desk.app.prompt is none
+}
+
+test "a thickness takes a point or a comma, and an empty answer keeps it" {
+  var desk = Desk([])
+  desk.press(each("s", "f", "g"))
+  expect desk.press("v{each("6.35", " 6,350")}\r").contains("6.35 mm")
+  expect desk.press("v\r").contains("6.35 mm") and desk.app.prompt is none
+}
+
+test "a number that's out of range leaves the question open" {
+  (keys, complaint) = each(
+    ("gv0", "Glass is more than 0"),
+    ("gv25.001", "at most 25 mm"),
+    ("gv1.0001", "up to 3 decimals"),
+    ("gv99999999999999999999", "Type a number"),
+    ("tv-1", "Its stops are at 0 and 50 mm."),
+    ("tv50.001", "Its stops are at 0 and 50 mm."),
+    ("tl24", "It stands at 25 mm."),
+    ("tl601", "at most 600 mm"),
+  )
+  var desk = Desk([])
+  expect desk.press(keys + "\r").contains(complaint) and desk.app.prompt is not none
+}
+
+test "a slide only grows where there's room" {
+  var desk = Desk([mount("M1", 7, 10, 0, :mirror)])
+  expect desk.press("t{right}{right}l75\r").contains("at 25.000 of 75 mm")
+  expect desk.press("l75.001\r").contains("T1 stays as it is: it would overlap M1.")
+}
+
+test "+ and - move a slide, as far as its stops" {
+  var desk = Desk([])
+  expect desk.press("t++-").contains("at 26.000 of 50 mm")
+  expect desk.press("v49.5\r+").contains("at 50.000 of")
+    and desk.press("v0.2\r-").contains("at 0.000 of")
+}
+
+test "c and C change colors, and a new filter passes the beam that it's on" {
+  var desk = Desk([])
+  expect desk.press("pcCC").contains("A 1550 nm, B 405 nm")
+  expect desk.press("{right}f").contains("1550 nm, 3 mm thick")
+  desk.press("c")
+  expect desk.app.light.describe(0) == "1550 nm from 3,9 → is filtered out by F1"
+}
+
+test "a key for a setting that the mount lacks says so" {
+  var desk = Desk([])
+  expect desk.press("mv").contains("M1 has no such setting.")
+  expect desk.press("c").contains("M1 has no color.")
+    and desk.press("+").contains("M1 isn't a slide.")
+}
