@@ -2,6 +2,7 @@
 import ./adjusting { Field }
 import ./comparison { Comparison, RouteNumbers }
 import ./grid { Heading, Hole }
+import ./layout { Refusal }
 import ./light { Light }
 import ./mounts { Kind, Mm, Mount, Slide }
 import ./placing
@@ -12,12 +13,18 @@ pub type Notice = done(Text) | refused(Text)
 // A question about the selected mount.
 pub data Prompt { field: Field, typed: Text = "", problem: Text? = none }
 
+// A mount that's being carried. `index` is its place in the layout, or none if it's new. The plan
+// doesn't change until it's put down.
+pub data Held { mount: Mount, index: Size? }
+
+// `light` and `comparison` show the table as it would be with the held mount put down, if it fits.
 // The large values are Frozen, since the whole App is copied for each key.
 pub type App {
   pub readonly plan: Frozen<Plan>,
   pub readonly light: Frozen<Light>,
   pub readonly comparison: Frozen<Comparison>,
   pub readonly cursor: Hole,
+  pub readonly held: Held? = none,
   pub notice: Notice? = none,
   pub prompt: Prompt? = none,
   pub save_problem: Text? = none,
@@ -38,12 +45,23 @@ fn App.refuse(edit self, reason: Str) { @notice = :refused(reason) }
 // Every change to the plan comes through here, so the beams never lag behind it.
 fn App.switch_to(edit self, take plan: Frozen<Plan>) {
   @plan = plan
-  @light = Frozen.of(Light(@plan.layout))
-  @compare()
+  @retrace()
 }
 
-fn App.compare(edit self) {
-  @comparison = Frozen.of(comparison.compare(@plan.value, @light.value, @route_numbers))
+fn App.retrace(edit self) {
+  shown = @with_held() catch _ { @plan.value }
+  @light = Frozen.of(Light(shown.layout))
+  @comparison = Frozen.of(comparison.compare(shown, @light.value, @route_numbers))
+}
+
+// The plan with the held mount put down. Fails if that doesn't fit.
+fn App.with_held(self) -> Plan {
+  var changed = copy @plan.value
+  if @held is some(Held { mount, index }) {
+    if index is some(at) { changed.replace(at, mount) } else { changed.add(mount) }
+  }
+
+  changed
 }
 
 fn App.commit(edit self, take changed: Plan) {
@@ -69,6 +87,10 @@ pub fn App.move_cursor(edit self, heading: Heading, holes: Size) {
   for _ in 0..holes {
     @cursor = @plan.layout.size.step(@cursor, heading) else break
   }
+
+  if @held is some(held) {
+    @hold(Held { ..held, mount: Mount { ..held.mount, hole: @cursor } })
+  }
 }
 
 // Goes through the mounts in the order that they were placed.
@@ -84,13 +106,42 @@ pub fn App.selected(self) -> Mount? { @plan.layout.mounts[try @plan.layout.find_
 
 const no_mount: Str = "There's no mount here."
 
+// A mount that doesn't fit here stays in the user's hand.
 pub fn App.place(edit self, kind: Kind) {
-  var changed = copy @plan.value
-  changed.add(placing.new_mount(@light.value, kind, @cursor)) catch refusal {
-    return @refuse("No {kind.name} fits here: {refusal.reason()}.")
+  @held = Held { mount: placing.new_mount(@light.value, kind, @cursor), index: none }
+  @put_down()
+}
+
+fn App.hold(edit self, take held: Held?) {
+  @held = held
+  @retrace()
+}
+
+pub fn App.pick_up(edit self) {
+  index = @plan.layout.find_at(@cursor) else return @refuse(no_mount)
+  mount = @plan.layout.mounts[index]
+  @cursor = mount.hole
+  @held = Held { mount, index }
+}
+
+// Why the held mount can't be put down where it is.
+pub fn App.obstacle(self) -> Refusal? {
+  held = try @held
+  @plan.layout.refusal(held.mount, held.index)
+}
+
+pub fn App.put_down(edit self) {
+  changed = @with_held() catch refusal {
+    return @refuse("It doesn't fit here: {refusal.reason()}.")
   }
 
+  @held = none
   @commit(changed)
+}
+
+pub fn App.put_back(edit self) {
+  if @held?.index is some(index) { @cursor = @plan.layout.mounts[index].hole }
+  @hold(none)
 }
 
 pub fn App.remove(edit self) {
@@ -119,6 +170,10 @@ fn App.change_selected(edit self, mount: Mount) {
 }
 
 pub fn App.turn(edit self, is_clockwise: Bool) {
+  if @held is some(held) {
+    return @hold(Held { ..held, mount: held.mount.turned(is_clockwise) })
+  }
+
   mount = @selected() else return @refuse(no_mount)
   @change_selected(mount.turned(is_clockwise))
 }
@@ -178,7 +233,7 @@ pub fn App.change_route(edit self, photon: Photon, is_longer: Bool) {
 
   number = found.number + if is_longer { 1 } else { -1 }
   if photon is :a { @route_numbers.a = number } else { @route_numbers.b = number }
-  @compare()
+  @retrace()
 }
 
 // Moves the slide to where the two paths are equal.

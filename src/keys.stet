@@ -35,14 +35,25 @@ pub fn handle(edit app: App) {
     if ui.is_pressed(key, mods: :shift) { app.move_cursor(heading, 5) }
   }
 
+  if ui.is_pressed(:char('r')) { app.turn(is_clockwise: false) }
+  if ui.is_pressed(:char('R')) { app.turn(is_clockwise: true) }
+  if ui.is_pressed(:char('q')) { ui.quit() }
+  if app.held is none { handle_empty_handed(edit app) } else { handle_carrying(edit app) }
+}
+
+fn handle_carrying(edit app: App) {
+  if ui.is_pressed(:char(' ')) or ui.is_pressed(:enter) { app.put_down() }
+  if ui.is_pressed(:escape) { app.put_back() }
+}
+
+fn handle_empty_handed(edit app: App) {
+  if ui.is_pressed(:char(' ')) or ui.is_pressed(:enter) { app.pick_up() }
   if ui.is_pressed(:tab) { app.jump(is_backward: false) }
   if ui.is_pressed(:tab, mods: :shift) { app.jump(is_backward: true) }
   for kind in Kind.all {
     if ui.is_pressed(:char(placing_key(kind))) { app.place(kind) }
   }
 
-  if ui.is_pressed(:char('r')) { app.turn(is_clockwise: false) }
-  if ui.is_pressed(:char('R')) { app.turn(is_clockwise: true) }
   if ui.is_pressed(:char('x')) or ui.is_pressed(:delete) { app.remove() }
   if ui.is_pressed(:char('n')) { app.ask([:label]) }
   if ui.is_pressed(:char('v')) { app.ask([:thickness, :position]) }
@@ -59,5 +70,4 @@ pub fn handle(edit app: App) {
   if ui.is_pressed(:char('B')) { app.change_route(:b, is_longer: false) }
   if ui.is_pressed(:char('u')) { app.undo() }
   if ui.is_pressed(:char('U')) { app.redo() }
-  if ui.is_pressed(:char('q')) { ui.quit() }
 }

@@ -65,7 +65,8 @@ fn show(options: Options, edit state: State) {
     save(options.file.path(), edit state)
   }
 
-  if ui.is_pressed(:char('e')) {
+  // While a mount is carried, the screen shows holes that the plan doesn't have yet.
+  if state.app.held is none and ui.is_pressed(:char('e')) {
     save(options.file.path(), edit state)
     state.app.notice = export_holes(options, state.app.plan.layout)
   }

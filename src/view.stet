@@ -25,7 +25,7 @@ pub fn show(edit app: App) {
   if app.save_problem is some(problem) {
     ui.label("NOT SAVED: {problem}", style: glyphs.flag)
   } else {
-    hint_line(general_hints)
+    hint_line(if app.held is none { general_hints } else { [] })
   }
 
   dialogs.show(edit app)
@@ -36,6 +36,7 @@ fn marks(app: App) -> Marks {
     cursor: app.cursor,
     heavy_beams: if app.comparison.value is :paths(paths) { paths.beams() } else { Set() },
     meeting: app.plan.value.meeting_index(),
+    misfit: if app.obstacle() is none { none } else { app.held?.mount },
   }
 }
 
@@ -48,6 +49,11 @@ fn status_line(app: App) {
 }
 
 fn describe_cursor(app: App) -> Text {
+  if app.held is some(held) {
+    where_it_is = app.obstacle().map(refusal => refusal.reason()) else "it fits"
+    return "Carrying {held.mount.name} over hole {app.cursor}: {where_it_is}"
+  }
+
   mount = app.selected() else return "Hole {app.cursor}"
   settings = mount.part.settings()
   text = "{mount.name}: {mount.part.kind().name} on hole {mount.hole}, facing {grid.degrees(mount.angle)}°"
@@ -66,10 +72,14 @@ const general_hints: List<Hint> = [
 ]
 
 fn hints_here(app: App) -> List<Hint> {
+  if app.held is not none {
+    return [("r R", "turn"), ("Space", "put down"), ("Esc", "put back")]
+  }
+
   mount =
     app.selected() else return Kind.all.map(kind => ("{keys.placing_key(kind)}", "{kind.name}"))
   own: List<Hint> = match mount.part {
-    :source(_) => [("c C", "color A, B"), ("*", "compare its pair")]
+    :source(_) => [("c C", "color A, B"), ("*", "use its pair")]
     :splitter(_) => [("v", "thickness"), ("*", "meet here")]
     :filter(_) => [("c", "color"), ("v", "thickness")]
     :glass(_) => [("v", "thickness")]
@@ -78,7 +88,7 @@ fn hints_here(app: App) -> List<Hint> {
     :mirror | :block => []
   }
 
-  common: List<Hint> = [("r R", "turn"), ("x", "remove"), ("n", "name")]
+  common: List<Hint> = [("Space", "move"), ("r R", "turn"), ("x", "remove"), ("n", "name")]
   common + own
 }
 

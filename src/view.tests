@@ -19,8 +19,10 @@ test "turning a mirror moves its beam" {
 
 test "a taken hole is refused, and the notice lasts until the next key" {
   var desk = Desk([bench.source()])
-  expect desk.press("m").contains("No mirror fits here: it would overlap S1.")
-  expect desk.press(down).contains("Hole 3,8") and desk.app.plan.layout.mounts.size == 1
+  expect desk.press("m").contains("It doesn't fit here: it would overlap S1.")
+  expect desk.press(down).contains("Carrying M1 over hole 3,8: it fits")
+  expect desk.app.plan.layout.mounts.size == 1
+    and desk.press(" ").contains("M1: mirror on hole 3,8")
 }
 
 test "a large mount isn't turned into its neighbor" {
@@ -43,4 +45,42 @@ test "the cursor stops at the edges, and Tab goes from mount to mount" {
   expect desk.app.cursor == Hole { column: 1, row: 18 }
   expect desk.press("\t").contains("S1: source") and desk.press("\t").contains("BS1: splitter")
   expect desk.press("\x1b[Z\x1b[Z").contains("M3: mirror")
+}
+
+test "the beams follow a carried mount, and the whole move is one change" {
+  var desk = Desk([bench.source(), mount("M1", 6, 11, 6, :mirror)])
+  desk.press("\t {down}{right}")
+  expect desk.app.light.describe(0) == "810 nm from 3,10 → goes on from M1"
+  expect desk.app.plan.layout.mounts[1].hole == Hole { column: 6, row: 11 }
+  expect desk.press("r ").contains("M1: mirror on hole 7,10, facing 157.5°")
+  desk.press("u")
+  expect desk.app.plan.layout.mounts[1] == mount("M1", 6, 11, 6, :mirror)
+}
+
+test "a carried mount can't be put on another, and Esc puts it back" {
+  var desk = Desk([bench.source(), mount("M1", 4, 10, 6, :mirror)])
+  expect desk.press("\t {left}").contains("Carrying M1 over hole 3,10: it would overlap S1")
+  expect desk.press("xu ").contains("It doesn't fit here")
+  expect desk.press("\x1b").contains("M1: mirror on hole 4,10")
+  expect desk.press("u").contains("nothing to undo")
+}
+
+// Each choice is one of the keys that the screen listens for.
+test "whatever is pressed, the screen shows the plan, and undo leads back to the start" (
+  seed: u16,
+  choices: List<u8>,
+) {
+  var desk = Desk(bench.random_table(seed).mounts)
+  start = desk.app.plan
+  desk.press("")
+  for choice in choices.first_items(60) {
+    events = desk.session.active_events().filter(event => event is not :key(:char('q'), _))
+    desk.session.send_event(events[choice % events.size])
+    desk.press("")
+    expect desk.app.held is not none or desk.app.light.layout == desk.app.plan.layout
+  }
+
+  desk.press("\x1b")
+  desk.press("u".repeat(min(choices.size, 60)))
+  expect desk.app.plan == start
 }
