@@ -13,6 +13,9 @@ pub type Notice = done(Text) | refused(Text)
 // A question about the selected mount.
 pub data Prompt { field: Field, typed: Text = "", problem: Text? = none }
 
+// Something to read, over the table.
+pub type Page = help | report
+
 // A mount that's being carried. `index` is its place in the layout, or none if it's new. The plan
 // doesn't change until it's put down.
 pub data Held { mount: Mount, index: Size? }
@@ -27,6 +30,7 @@ pub type App {
   pub readonly held: Held? = none,
   pub notice: Notice? = none,
   pub prompt: Prompt? = none,
+  pub page: Page? = none,
   pub save_problem: Text? = none,
   route_numbers: RouteNumbers = RouteNumbers {},
   past: List<Frozen<Plan>> = [],

@@ -4,9 +4,31 @@ import extra/tui { Style }
 import ./adjusting
 import ./app { App }
 import ./glyphs
+import ./report
+
+const help: Str = embed "help.txt"
 
 pub fn show(edit app: App) {
   if app.prompt is not none { prompt_dialog(edit app) }
+  page = app.page else return
+  title = if page is :help { "Keys" } else { "Paths and beams" }
+  ui.dialog(page.name, "{title} (Esc closes)", width: :fixed(74), height: :fill, () => {
+    match page {
+      :help => ui.scroll("help", () => ui.text(help))
+      :report => report_list(app)
+    }
+
+    if ui.is_pressed(:escape) or ui.is_pressed(:char('q')) { app.page = none }
+  })
+}
+
+fn report_list(app: App) {
+  lines = report.lines(app.light.value, app.comparison.value)
+  ui.scroll_list("report", lines.size, index => {
+    line = lines[index]
+    color: tui.Color = if report.is_flagged(app.light.value, line) { :red } else { :usual }
+    ui.label(report.text(app.light.value, line), style: Style { color, bold: line is :heading(_) })
+  })
 }
 
 fn prompt_dialog(edit app: App) {

@@ -59,3 +59,29 @@ test "a key for a setting that the mount lacks says so" {
   expect desk.press("c").contains("M1 has no color.")
     and desk.press("+").contains("M1 isn't a slide.")
 }
+
+test "w lists a route's legs, and then the beams with the flagged ones first" {
+  var desk = Desk(bench.ring() + [mount("D1", 6, 8, 4, :detector)])
+  lines = desk.press("\x1b[Z*w")
+    .lines()
+    .filter_map(
+      line => line.split_text("│")
+        .list()
+        .first_where(part => part.contains(" mm") or part.contains(" nm"))
+    )
+  expect lines.map(line => line.words().list().join(" "))[..6] == [
+    "Photon A, route 1: 130.263 mm",
+    "BS1 75.000 mm, and 5.263 mm more for its glass",
+    "D1 50.000 mm",
+    "810 nm from 3,9 → LEAVES THE TABLE at 24,9",
+    "810 nm from 6,13 ↓ CLOSES A LOOP at BS1",
+    "810 nm from 3,10 → goes on from BS1",
+  ]
+}
+
+test "the help fits the screen, and takes the keys until it's closed" {
+  var desk = Desk([])
+  screen = desk.press("?m")
+  for line in help.lines() { expect screen.contains(line) }
+  expect desk.press(each("\x1b", "q")).contains("Hole 3,9") and not desk.session.has_quit()
+}

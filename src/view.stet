@@ -64,8 +64,10 @@ fn describe_cursor(app: App) -> Text {
 type Hint = (Text, Text)
 
 const general_hints: List<Hint> = [
+  ("?", "help"),
   ("Tab", "next mount"),
   ("a b", "next route"),
+  ("w", "beams"),
   ("u", "undo"),
   ("e", "export"),
   ("q", "quit"),

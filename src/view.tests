@@ -80,7 +80,8 @@ test "whatever is pressed, the screen shows the plan, and undo leads back to the
     expect desk.app.held is not none or desk.app.light.layout == desk.app.plan.layout
   }
 
-  desk.press("\x1b")
+  // One Esc may close a page, and another put a mount back.
+  for _ in 0..2 { desk.press("\x1b") }
   desk.press("u".repeat(min(choices.size, 60)))
   expect desk.app.plan == start
 }
