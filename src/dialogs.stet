@@ -12,7 +12,7 @@ pub fn show(edit app: App) {
   if app.prompt is not none { prompt_dialog(edit app) }
   page = app.page else return
   title = if page is :help { "Keys" } else { "Paths and beams" }
-  ui.dialog(page.name, "{title} (Esc closes)", width: :fixed(74), height: :fill, () => {
+  ui.dialog(page.name, "{title} (Esc closes)", width: :fill, height: :fill, () => {
     match page {
       :help => ui.scroll("help", () => ui.text(help))
       :report => report_list(app)
