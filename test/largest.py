@@ -1,0 +1,79 @@
+#!/usr/bin/env python3
+"""Runs the built program on the largest table, with a mount on nearly every hole.
+
+Sources of every color shine into a field of splitters that's walled in by mirrors, so there are
+loops everywhere and far too many routes to list.
+"""
+import csv, fcntl, json, os, pty, select, struct, subprocess, termios, time
+
+COLUMNS, ROWS = 240, 80
+COLORS = ["infrared", "infrared", "violet", "green", "red", "telecom"]
+
+
+def mount(name, column, row, angle, **part):
+    hole = {"column": column, "row": row}
+    return {"name": name, "hole": hole, "sixteenths_of_a_turn": angle, "part": part}
+
+
+def full_table():
+    mounts = [mount("T1", COLUMNS - 1, 40, 8, kind="slide", travel=25, position=5)]
+    taken = {(column, row) for column in (COLUMNS - 1, COLUMNS) for row in (40, 41)}
+    for i in range(3):
+        row = 10 + 20 * i
+        mounts.append(mount(f"S{i}", 2, row, 0, kind="source", a=COLORS[2 * i], b=COLORS[2 * i + 1]))
+        taken |= {(1, row), (2, row), (1, row - 1), (2, row - 1)}
+    for column in range(1, COLUMNS + 1):
+        for row in range(1, ROWS + 1):
+            if (column, row) in taken:
+                continue
+            name = f"X{column}_{row}"
+            wall = {1: 0, COLUMNS: 8}.get(column, {1: 4, ROWS: 12}.get(row))
+            if wall is None:
+                angle = 2 + 4 * ((column * row + column // 3) % 2)
+                mounts.append(mount(name, column, row, angle, kind="splitter", thickness=10))
+            else:
+                mounts.append(mount(name, column, row, wall, kind="mirror"))
+    return {"size": {"columns": COLUMNS, "rows": ROWS}, "meeting": "X230_75", "mounts": mounts}
+
+
+def press(keys, expected):
+    """Types the keys, and waits for the text."""
+    start, shown = time.time(), b""
+    os.write(terminal, keys.encode())
+    while expected.encode() not in shown:
+        assert select.select([terminal], [], [], 60)[0], f"it didn't show {expected}: {shown[-500:]}"
+        shown += os.read(terminal, 1 << 16)
+    print(f"{keys!r} took {time.time() - start:.2f} s")
+
+
+layout = full_table()
+with open("lab.json", "w") as file:
+    json.dump(layout, file)
+
+terminal, its_end = pty.openpty()
+fcntl.ioctl(terminal, termios.TIOCSWINSZ, struct.pack("HHHH", 50, 160, 0, 0))
+mode_before = termios.tcgetattr(its_end)
+program = subprocess.Popen([os.environ["PROGRAM"], "lab.json"], stdin=its_end, stdout=its_end)
+try:
+    press("", "in a loop")
+    # Only the cells that change are sent, so Ctrl-L asks for them all.
+    press("\x1b[C\x0c", "X4_40: splitter")
+    press("x\x0c", "Hole 4,40")
+    press("a\x0c", " 2+")
+    press("w\x0c", "Photon A, route 2")
+    press("qe", "Exported")
+    os.write(terminal, b"q")
+    deadline = time.time() + 60
+    while program.poll() is None and time.time() < deadline:
+        if select.select([terminal], [], [], 0.1)[0]:
+            os.read(terminal, 1 << 16)
+    assert program.poll() == 0
+finally:
+    program.kill()
+
+assert termios.tcgetattr(its_end) == mode_before, "the terminal wasn't put back"
+with open("lab.json") as file:
+    assert len(json.load(file)["mounts"]) == len(layout["mounts"]) - 1
+with open("holes.csv", newline="") as file:
+    holes = [hole for row in csv.DictReader(file) for hole in row["screw_holes"].split()]
+assert len(holes) == len(set(holes)) == COLUMNS * ROWS - 1 and "(4,40)" not in holes
