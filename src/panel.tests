@@ -1,5 +1,7 @@
+import ./app { App }
 import ./bench { hong_ou_mandel, mount, slide }
 import ./mounts { Mount }
+import ./plan { Plan }
 import ./typing { Desk }
 
 // Marks the last mount as the meeting point.
@@ -62,4 +64,14 @@ test "the compared routes are drawn heavy" {
   var desk = meeting_at_last(hong_ou_mandel(slide(75, 20)))
   screen = desk.press("")
   expect screen.contains("A→━━") and screen.contains("!───")
+}
+
+const example: Str = embed "../examples/hong-ou-mandel.json"
+
+test "the example is matched as the README says" {
+  var desk = Desk([])
+  desk.app = App(Plan.from_json(example))
+  expect desk.panel("").contains("Slide T1 40.131 mm back, to 65.131 mm.")
+  expect desk.panel("=").contains("A is 650 nm longer, so 0.002 ps later. MATCHED")
+  expect desk.panel("").ends_with("No stray beams.")
 }
