@@ -7,6 +7,7 @@
   hole to the side. So 1 mm of travel adds 2 mm of path.
 - "Within the slide's range" is taken to mean between its two stops, counted from where it stands,
   and by one slide alone. A difference that only two slides together could close isn't matchable.
+- Brightness and polarization aren't modeled, so a route counts however many splitters dim it.
 
 ## Rules that always hold
 1. Mounts never overlap, share a screw hole or hang over the table's edge.
@@ -16,4 +17,40 @@
    the slide as I'm told, it stays between its stops and the photons arrive together.
 4. A path's length counts all of its air, and the extra delay of all of its glass.
 5. The export gives the holes that I see on the screen.
-6. My layout is never lost: not by a refused edit, a crash, a damaged file or a second window.
+6. My saved layout is never lost: not by a refused edit, a crash, an export or a second window.
+
+## Other rules
+### The table
+- Hole 1,1 is at the front left, and exported millimeters are measured from it. Angles run
+  counterclockwise, from 0° toward the right. A table has up to 240 by 80 holes (6 m by 2 m).
+- A small mount takes the 25 mm square around its hole. A source takes 2 by 2 holes, and a slide 2
+  across and enough in length for its travel. Those two have a screw in each corner, and are listed
+  by their front left hole.
+- Mirrors turn by 22.5°, sources and slides by 90°, and the rest by 45°.
+- A new mount is turned to meet the beam that it's put on. If it doesn't fit, it stays in hand.
+- A name is a letter and up to 11 more ASCII letters, digits, - or _.
+- Lengths are typed to 1 µm, with a point or a comma. Glass is up to 25 mm thick, and a slide
+  travels up to 600 mm.
+
+### The light
+- Beams run along the grid or its diagonals. A diagonal one passes between mounts whose corners
+  touch.
+- The colors are 405, 532, 633, 810 and 1550 nm. A filter passes just one of them.
+- A mirror reflects only on its face. Glass, filters and splitter cubes take a beam only square on
+  a face, a slide only straight from the front, and a detector within 45° of the front. Any other
+  beam ends on that mount's housing.
+- Glass adds its thickness times its group index less 1. Air's index is taken as 1.
+- A path runs from the source's front hole to the photon's first arrival at the center of the
+  meeting point, whose own glass isn't counted.
+- A photon's routes are numbered from the shortest, as if every slide stood at 0, and each lap of a
+  loop is another route. `1+` means that there are longer ones. The choice of route isn't saved.
+- With several sources, the first is compared until `*` is pressed on another.
+- Of several slides that could match, the one with the shortest move is advised.
+
+### Files
+- A change is saved within a quarter of a second, and again on leaving. A new file is only made once
+  something is placed.
+- A file that's damaged or breaks a rule is refused, and left as it is.
+- If a save fails, or something else has changed the file, the screen says NOT SAVED. If that's
+  still so on leaving, the layout is printed, and the exit code is 1.
+- An export replaces an earlier one without asking, but never the layout's own file.
