@@ -13,6 +13,8 @@ pub type Light { pub readonly layout: Layout, pub readonly beams: List<Beam>, ra
   }
 
 pub fn Light.new(take layout: Layout) -> Light {
+  claim identical(result.layout, layout) and result.beams == beams.trace_all(layout)
+
   traced = beams.trace_all(layout)
   Light { ranks: finishing_order(traced), beams: traced, layout }
 }
