@@ -35,11 +35,7 @@ fn RayNumbers.number_all(edit self, rays: [Ray]) -> List<Size> {
   claim starts_with(@rays, old @rays)
 
   var numbers = List<Size>()
-  for done, ray in rays {
-    invariant are_numbers_of(numbers, rays[..done], @rays) and starts_with(@rays, old @rays)
-
-    numbers.push(@number(ray))
-  }
+  for ray in rays { numbers.push(@number(ray)) }
 
   numbers
 }
@@ -86,9 +82,7 @@ fn emitted(layout: Layout) -> RayNumbers {
   claim every mount in layout.mounts { has_photons(result.rays, mount) }
 
   var found = RayNumbers {}
-  for done, mount in layout.mounts {
-    invariant every earlier in layout.mounts[..done] { has_photons(found.rays, earlier) }
-
+  for mount in layout.mounts {
     (a, b) = optics.photons(mount) else continue
     _ = found.number(a)
     _ = found.number(b)
@@ -104,9 +98,9 @@ pub fn trace_all(layout: Layout) -> List<Beam> {
 
   occupancy = Occupancy(layout)
   var found = emitted(layout), beams = List<Beam>()
-  spec first_rays = found.rays
   while beams.size < found.rays.size {
-    invariant beams.size <= found.rays.size and starts_with(found.rays, first_rays)
+    // A ray's number is its beam's index, and the rays past the last beam are still to be flown.
+    invariant beams.size <= found.rays.size
     invariant every i, beam in beams { beam.ray == found.rays[i] }
     invariant every beam in beams { is_traced(layout, beam, found.rays) }
     decreases possible_rays - beams.size

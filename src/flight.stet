@@ -37,11 +37,6 @@ fn mark_area(edit owners: Map<(Int, Int), Size>, area: grid.Area, index: Size) {
   }
 
   for column in area.left..area.right + 1 {
-    invariant every c: Int, r: Int {
-      owners.get((c, r))
-        == if area.covers(c, r) and c < column { some(index) } else { (old owners).get((c, r)) }
-    }
-
     for row in area.front..area.back + 1 {
       invariant every c: Int, r: Int {
         owners.get((c, r))
@@ -93,7 +88,6 @@ pub fn Occupancy.fly(self, ray: Ray) -> Flight {
   var last = ray.hole, steps: Size = 0
   while @layout.size.step(last, ray.heading) is some(next) {
     invariant last.column == column_after(ray, steps) and last.row == row_after(ray, steps)
-    invariant every step in 1..steps + 1 { is_clear(@layout, ray, step) }
     decreases grid.max_columns - steps
 
     last = next

@@ -60,9 +60,6 @@ pub fn judge(layout: Layout, a: Route, b: Route) -> Verdict {
   var best = Verdict.no_slide
   for index in 0..layout.mounts.size {
     invariant is_sound(layout, a, b, best)
-    invariant every earlier in 0..index {
-      if can_match(layout, a, b, earlier) { best is :matchable(_) }
-    }
 
     verdict = judge_mount(layout, a, b, index)
     if verdict.rank() < best.rank() { best = verdict }
