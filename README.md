@@ -9,15 +9,15 @@ meeting point, with the delay in glass, and says how far a sliding mirror has to
     18 │ · · · · · · · · · · · · · · · · · · · · · · · · │ route         1         1
     17 │ · · · · · · · · · · · · · · · · · · · · · · · · │ air     725.000   650.000
     16 │ · S1· · · · G1· · · · · · · · · · M1· · · · · · │ glass     5.263     0.000
-    15 │ · ░░A→━━━━━━│G━━━━━━━━━━━━━━━━━━━━◥ · · · · · · │ total   730.263   650.000
-    14 │ · ░░B→━━━━━━━━━━━━━━━━══◥ ══════· ┃ · · · · · · │
-    13 │ · · · · · · M3◤ ━━━━━━══◢ ══════· ┃ · · · · · · │ A is 80.263 mm longer,
-    12 │ · · · · · · · ┃ · · · T1· · · · · ┃ · · · · · · │ so 267.727 ps later.
-    11 │ · · · · · · · ┃ · · · M5· · · · · ┃ · · · · · · │
-    10 │ · · · · · · · ◣ ━━━━━━◥ · · · · · ┃ · · · · · · │ MATCHABLE (press =)
-     9 │ · · + · · · · M4· · · ┃ · · · · · ┃ · · · · · · │ Slide T1 40.131 mm back,
+    15 │ · ░░A→━━→━━━│G━━━━━━━━━→━━━━━━━━━━◥ · · · · · · │ total   730.263   650.000
+    14 │ · ░░B→━━━━━━━→━━━━━━━━══◥ ══════· ┃ · · · · · · │
+    13 │ · · · · · · M3◤ ━━←━━━══◢ ══════· ┃ · · · · · · │ A is 80.263 mm longer,
+    12 │ · · · · · · · ↓ · · · T1· · · · · ┃ · · · · · · │ so 267.727 ps later.
+    11 │ · · · · · · · ┃ · · · M5· · · · · ↓ · · · · · · │
+    10 │ · · · · · · · ◣ ━━→━━━◥ · · · · · ┃ · · · · · · │ MATCHABLE (press =)
+     9 │ · · + · · · · M4· · · ↓ · · · · · ┃ · · · · · · │ Slide T1 40.131 mm back,
      8 │ · · · · · D1· · F1· · ┃BS1· · · · ┃ · · · · · · │ to 65.131 mm.
-     7 │ · · · · · D→─←──│F─←──╲ ━━━━━━━━━━◢ · · · · · · │ ├─────●────────○────────┤
+     7 │ · · · · · D→─←──│F─←──╱ ━━━━←━━━━━◢ · · · · · · │ ├─────●────────○────────┤
      6 │ · · · · · · · · · · · │ · · · · · M2· · · · · · │
      5 │ · · · · · · · · · · · ─FF2· · · · · · · · · · · │ No stray beams.
      4 │ · · · · · · · · · · · │ · · · · · · · · · · · · │

@@ -10,7 +10,7 @@
     {"name": "M3", "hole": {"column": 8, "row": 13}, "sixteenths_of_a_turn": 14, "part": {"kind": "mirror"}},
     {"name": "M4", "hole": {"column": 8, "row": 10}, "sixteenths_of_a_turn": 2, "part": {"kind": "mirror"}},
     {"name": "M5", "hole": {"column": 12, "row": 10}, "sixteenths_of_a_turn": 10, "part": {"kind": "mirror"}},
-    {"name": "BS1", "hole": {"column": 12, "row": 7}, "sixteenths_of_a_turn": 2, "part": {"kind": "splitter", "thickness": 12.7}},
+    {"name": "BS1", "hole": {"column": 12, "row": 7}, "sixteenths_of_a_turn": 6, "part": {"kind": "splitter", "thickness": 12.7}},
     {"name": "F1", "hole": {"column": 9, "row": 7}, "sixteenths_of_a_turn": 0, "part": {"kind": "filter", "passes": "infrared", "thickness": 3}},
     {"name": "D1", "hole": {"column": 6, "row": 7}, "sixteenths_of_a_turn": 0, "part": {"kind": "detector"}},
     {"name": "F2", "hole": {"column": 12, "row": 5}, "sixteenths_of_a_turn": 4, "part": {"kind": "filter", "passes": "infrared", "thickness": 3}},

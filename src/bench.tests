@@ -97,6 +97,6 @@ pub fn hong_ou_mandel(stage: Part) -> List<Mount> {
     mount("M3", 9, 7, 10, :mirror),
     mount("M4", 13, 10, 10, :mirror),
     mount("M5", 13, 6, 6, :mirror),
-    mount("BS1", 9, 6, 2, cube),
+    mount("BS1", 9, 6, 6, cube),
   ]
 }

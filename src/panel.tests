@@ -67,11 +67,37 @@ test "the compared routes are drawn heavy" {
 }
 
 const example: Str = embed "../examples/hong-ou-mandel.json"
+const readme: Str = embed "../README.md"
+
+fn with_example() -> Desk {
+  var desk = Desk([])
+  desk.app = App(Plan.from_json(example) catch invalid { panic("{invalid.reason}") })
+  desk
+}
 
 test "the example is matched as the README says" {
-  var desk = Desk([])
-  desk.app = App(Plan.from_json(example))
+  var desk = with_example()
   expect desk.panel("").contains("Slide T1 40.131 mm back, to 65.131 mm.")
   expect desk.panel("=").contains("A is 650 nm longer, so 0.002 ps later. MATCHED")
   expect desk.panel("").ends_with("No stray beams.")
+}
+
+test "the README shows the example's own screen" {
+  var desk = with_example()
+  lines = desk.press("").lines()[..21].map(line => "    {line.trim_end()}\n")
+  expect readme.contains(lines.join(""))
+}
+
+// The photons only interfere if they leave the splitter by the same two ways.
+test "in the example each detector sees both photons, and no light goes anywhere else" {
+  var desk = with_example()
+  light = desk.app.light
+  ends = List
+    .filled_by(light.beams.size, index => light.end(index))
+    .filter(end => end is not :reaches(_, :goes_on))
+  expect ends.size == 2 and ends.all(end => end is :reaches(_, :detected))
+
+  (detector, from_last) = each(("D2", 1), ("D1", 3))
+  desk.press("\t" + "\x1b[Z".repeat(from_last) + "*")
+  expect desk.panel("").starts_with("S1 to {detector}, in mm A B route 1 1 ")
 }
