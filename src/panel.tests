@@ -2,7 +2,7 @@ import ./app { App }
 import ./bench { hong_ou_mandel, mount, slide }
 import ./mounts { Mount }
 import ./plan { Plan }
-import ./typing { Desk }
+import ./typing { Desk, down, up }
 
 // Marks the last mount as the meeting point.
 fn meeting_at_last(mounts: [Mount]) -> Desk {
@@ -44,6 +44,51 @@ test "it gives both lengths and the slide's travel, and = moves the slide" {
   expect desk.panel("u").contains("MATCHABLE")
 }
 
+test "it says which photon is late, and which way the slide has to go" {
+  var desk = meeting_at_last(hong_ou_mandel(slide(75, 70)))
+  expect desk.panel("").contains(
+    "total 450.000 465.000 B is 15.000 mm longer, so 50.035 ps later. MATCHABLE (press =) "
+      + "Slide T1 7.500 mm forward, to 62.500 mm. ├──────────────────○─●──┤"
+  )
+}
+
+// The same table seen in a mirror, so that the slide is in photon A's path.
+fn mirrored(mounts: [Mount]) -> List<Mount> {
+  mounts.map(one => match one.part {
+    :source(_) => copy one
+    :slide(_) => mount(one.name, one.hole.column, 18 - one.hole.row, one.angle, one.part)
+    else => mount(one.name, one.hole.column, 19 - one.hole.row, (16 - one.angle) % 16, one.part)
+  })
+}
+
+// Back is away from the beam, and + moves a slide that way.
+test "moving the slide by hand, as the panel's words say, matches the paths" {
+  position: Mm = each(0.5, 61.5, 63.5, 74.5)
+  mounts = hong_ou_mandel(slide(75, position))
+  is_in_a = each(false, true)
+  var desk = meeting_at_last(if is_in_a { mirrored(mounts) } else { mounts })
+  words = desk.panel("").words().list()
+  expect desk.panel("").contains(if (position > 62.5) == is_in_a { " A is " } else { " B is " })
+
+  at = words.find("Slide") else panic("there's no advice")
+  millimeters = words[at + 2].trim_suffix(".000").to_int() else panic("it's a whole number")
+  key = if words[at + 4] == "back," { "+" } else { "-" }
+  expect desk.panel("\t\t" + key.repeat(millimeters)).contains("The paths are equal. MATCHED")
+}
+
+test "a slide that can't come far enough forward isn't called matchable" {
+  var desk = meeting_at_last([
+    bench.source(),
+    mount("T1", 9, 8, 8, slide(75, 20)),
+    mount("M1", 6, 10, 10, :mirror),
+    mount("BS1", 6, 8, 6, bench.cube),
+  ])
+  expect desk.panel("=").contains(
+    "total 125.000 290.000 B is 165.000 mm longer, so 550.381 ps later. "
+      + "OUT OF RANGE T1 would have to go 82.500 mm forward: 62.500 mm past its stop."
+  )
+}
+
 test "a slide that's too short isn't called matchable, and = leaves it alone" {
   var desk = meeting_at_last(hong_ou_mandel(slide(50, 20)))
   expect desk.panel("=")
@@ -58,6 +103,40 @@ test "a and A go through the laps of a ring" {
     and desk.panel("").contains("∞ 1 beam in a loop")
   expect desk.panel("A").contains("route 2+") and desk.press("AA").contains("no shorter route")
   expect desk.press("b").contains("That photon doesn't arrive.")
+}
+
+// Both photons join a ring, and leave it for D1 after any number of laps.
+fn ring_for_both() -> List<Mount> {
+  [mount("S1", 3, 11, 0, bench.pair), mount("BS2", 6, 11, 2, bench.cube)]
+    + bench.ring()[1..]
+    + [mount("D1", 6, 8, 4, :detector)]
+}
+
+test "each photon's route is chosen by its own keys" {
+  var desk = meeting_at_last([mount("K1", 3, 9, 0, :block)] + ring_for_both())
+  expect desk.panel("").contains("route 1+ 1+ air 150.000 125.000")
+  expect desk.panel("").contains("NO SLIDE No slide changes one path against the other.")
+  expect desk.panel("bb").contains("route 1+ 3+ air 150.000 725.000")
+  expect desk.panel("a").contains("route 2+ 3+ air 450.000 725.000")
+  expect desk.panel("B").contains("route 2+ 2+ air 450.000 425.000")
+  expect desk.panel("A").contains("route 1+ 2+ air 150.000 425.000")
+
+  // Another meeting point starts from the shortest routes again.
+  expect desk.panel("{up}{up}*").contains("S1 to BS1, in mm A B route 1 1 air 100.000 75.000")
+  expect desk.panel("{down}{down}*").contains("S1 to D1, in mm A B route 1+ 1+")
+}
+
+test "the first source is compared until another is marked" {
+  var desk = meeting_at_last([
+    bench.source(),
+    mount("S2", 12, 9, 8, bench.pair),
+    mount("BS1", 6, 10, 2, bench.cube),
+  ])
+  expect desk.panel("").starts_with("S1 to BS1, in mm A B route 1 - air 75.000 -")
+  expect desk.panel("\x1b[Z*").starts_with("S2 to BS1, in mm A B route - 1 air - 150.000")
+  expect desk.panel("").contains("Photon A doesn't reach BS1.")
+  expect desk.panel("R").contains("Neither photon reaches BS1.")
+  expect desk.panel("x").starts_with("S1 to BS1")
 }
 
 test "the compared routes are drawn heavy" {
