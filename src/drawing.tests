@@ -43,3 +43,54 @@ test "any table can be drawn on any screen" (seed: u16, columns: u8, rows: u8) {
   text = picture_of(bench.random_table(seed), Hole { column: 14, row: 1 }, (columns, rows))
   expect text.lines().size <= rows
 }
+
+test "a beam is flagged on the border, whichever way it leaves the table" {
+  // The border stands where columns 0 and 25, and rows 0 and 19, would be.
+  (angle, column, row) =
+    each((5, 17, 19), (6, 8, 19), (7, 0, 18), (9, 0, 2), (10, 8, 0), (11, 18, 0))
+  layout =
+    table_with([bench.source(), mount("K1", 4, 9, 0, :block), mount("M1", 8, 10, angle, :mirror)])
+  expect places_of('!', picture_of(layout, Hole { column: 1, row: 1 }, (54, 21)))
+    == [(3 + 2 * column, 20 - row)]
+}
+
+// The column and line of each.
+fn places_of(wanted: Char, picture: Str) -> List<(Int, Int)> {
+  var places = List<(Int, Int)>()
+  for y, line in picture.lines() {
+    for x, char in line.char_list() {
+      if char == wanted { places.push((x, y)) }
+    }
+  }
+
+  places
+}
+
+test "every beam that leaves the table or closes a loop has its flag, and nothing else has one" {
+  zoom = each(1, 2)
+  var diagonal_exits = 0, loops = 0
+  for seed in 0..150 {
+    layout = bench.random_table(seed)
+    light = Light(layout)
+    var edge_flags = Set<(Int, Int)>(), loop_flags = Set<(Int, Int)>()
+    for index, beam in light.beams {
+      (x, y) =
+        (5 + 2 * zoom * (beam.flight.last.column - 1), 2 + zoom * (12 - beam.flight.last.row))
+      if beam.flight.hit is none {
+        edge_flags.add((x + 2 * beam.ray.heading.across, y - beam.ray.heading.up))
+        if beam.ray.heading.is_diagonal() { diagonal_exits += 1 }
+      } else if light.end(index) is :closes_loop(_) {
+        loop_flags.add((x + 1, y))
+        loops += 1
+      }
+    }
+
+    picture = picture_of(layout, Hole { column: 1, row: 1 }, (36 * zoom, 15 * zoom))
+    expect Set.of(places_of('!', picture)) == edge_flags
+    expect Set.of(places_of('∞', picture)) == loop_flags
+    expect edge_flags.keys()
+      .all(((x, y)) => x == 3 or x == 7 + 26 * zoom or y == 1 or y == 3 + 11 * zoom)
+  }
+
+  expect diagonal_exits > 50 and loops > 20
+}

@@ -1,4 +1,8 @@
+import extra/tui
 import ./bench { mount, slide, table_with }
+import ./drawing
+import ./grid { Hole }
+import ./light { Light }
 
 data Line {
   name: Text,
@@ -50,4 +54,44 @@ test "every mount is listed, and no screw hole is listed twice" (seed: u16) {
   expect exported.map(line => line.name) == layout.mounts.map(one => "{one.name}")
   holes = exported.flat_map(line => line.screw_holes.words().map(word => "{word}"))
   expect Set.of(holes).size == holes.size
+}
+
+// The holes that are drawn with a mount on them, read off by the picture's own rulers. Only a mount
+// has a background at a hole.
+fn holes_on_screen(layout: Layout) -> Set<Text> {
+  var frame = tui.Frame.new((36, 15))
+  drawing.draw(edit frame, Light(layout), drawing.Marks { cursor: Hole { column: 1, row: 1 } })
+  lines = frame.text().lines()
+  first_x = lines[0].find('1') else panic("the ruler starts at 1")
+  var holes = Set<Text>()
+  for y, runs in frame.runs() {
+    row = lines[y].first_bytes(2).trim().to_int() else continue
+    backgrounds = runs.flat_map(run => List.filled(run.text.char_count(), run.style.background))
+    for column in 1..=layout.size.columns {
+      if backgrounds[first_x + 2 * (column - 1)] is not :usual { holes.add("({column},{row})") }
+    }
+  }
+
+  holes
+}
+
+// Every hole from one screw to the opposite one.
+fn holes_under(line: Line) -> List<Text> {
+  numbers = line.screw_holes.split_in(ascii_set("(,) ")).filter_map(part => part.to_int())
+  var holes = List<Text>()
+  for column in numbers[0]..=numbers[numbers.size - 2] {
+    for row in numbers[1]..=numbers[numbers.size - 1] { holes.push("({column},{row})") }
+  }
+
+  holes
+}
+
+test "the exported holes are just those that are drawn with a mount on them" (seed: u16) {
+  layout = bench.random_table(seed)
+  exported = lines(layout)
+  expect Set.of(exported.flat_map(holes_under)) == holes_on_screen(layout)
+  for line in exported {
+    expect line.screw_holes.contains("({line.column},{line.row})")
+    expect (line.x_mm, line.y_mm) == (25 * line.column - 25, 25 * line.row - 25)
+  }
 }

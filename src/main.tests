@@ -5,6 +5,7 @@ import server/scenarios {
   HostProcess, becomes_true, read_file, run_command, start_command, write_file,
 }
 import ./plan { Plan }
+import ./typing { right }
 
 fn screen(process: HostProcess) -> Text {
   var pane = tui.Pane.new(80, 24, 0)
@@ -99,6 +100,21 @@ test "e exports the holes that are on the screen" with scenarios {
     press(process, "me", "Exported 1 mount to {name}.")
     exported = read_file(name) else panic("it wasn't written")
     expect exported.lines()[1].replace("\"", "") == "M1,mirror,3,9,50,200,135,(3,9),"
+  })
+}
+
+test "e waits until a carried mount is put down, and then exports where it is" with scenarios {
+  on_machine(() => {
+    process = start()
+    press(process, "m {right}", "Carrying M1 over hole 4,9")
+    press(process, "e{right}", "Carrying M1 over hole 5,9")
+    expect read_file("holes.csv") is none
+    press(process, " e", "Exported 1 mount")
+    expect (read_file("holes.csv") else "").contains("(5,9)")
+
+    // An export replaces the one before it.
+    press(process, "uue", "Exported 0 mounts")
+    expect read_file("holes.csv")?.lines().size == 1
   })
 }
 
