@@ -18,18 +18,24 @@ pub type Verdict =
 
 // A route's length in nanometers, if the slide at `index` stood at `micrometers`.
 spec fn length_at(route: Route, index: Size, slide: Slide, micrometers: Int) -> Int {
-  route.length() + route.passes(index) * 2 * (micrometers - slide.position.units) * 1000
+  route.total() + route.passes(index) * 2 * (micrometers - slide.position.units) * 1000
 }
 
 spec fn gap_at(a: Route, b: Route, index: Size, slide: Slide, micrometers: Int) -> Int {
   length_at(b, index, slide, micrometers) - length_at(a, index, slide, micrometers)
 }
 
-// The mount is a slide that changes the difference, and takes it through 0 between its two stops.
-spec fn can_match(layout: Layout, a: Route, b: Route, index: Size) -> Bool {
+// The slide changes the difference, and takes it through 0 between these two positions.
+spec fn equal_between(a: Route, b: Route, index: Size, slide: Slide, from: Int, to: Int) -> Bool {
+  (near, far) = (gap_at(a, b, index, slide, from), gap_at(a, b, index, slide, to))
+  a.passes(index) != b.passes(index) and from <= to and min(near, far) <= 0 <= max(near, far)
+}
+
+// The mount is a slide that could match the routes, if its stops were `slack` micrometers further
+// out.
+spec fn can_match(layout: Layout, a: Route, b: Route, index: Size, slack: Int) -> Bool {
   :slide(slide) = layout.mounts[index].part else return false
-  (near, far) = (gap_at(a, b, index, slide, 0), gap_at(a, b, index, slide, slide.travel.units))
-  near != far and min(near, far) <= 0 <= max(near, far)
+  equal_between(a, b, index, slide, -slack, slide.travel.units + slack)
 }
 
 // After the move the slide is between its stops, and the routes differ by at most a micrometer for
@@ -42,11 +48,43 @@ spec fn closes_gap(layout: Layout, a: Route, b: Route, move: Move) -> Bool {
       <= 1000 * (b.passes(move.slide) - a.passes(move.slide)).abs()
 }
 
+// The routes would be equal within the last micrometer of that travel, and not before.
+spec fn falls_short(layout: Layout, a: Route, b: Route, shortfall: Shortfall) -> Bool {
+  Shortfall { slide: index, travel, excess } = shortfall
+  :slide(slide) = layout.mounts[index].part else return false
+  to = slide.position.units + travel.units
+  excess > 0
+    and if travel > 0 {
+      to == slide.travel.units + excess.units and equal_between(a, b, index, slide, to - 1, to)
+    } else {
+      to == -excess.units and equal_between(a, b, index, slide, to, to + 1)
+    }
+}
+
 spec fn is_sound(layout: Layout, a: Route, b: Route, verdict: Verdict) -> Bool {
-  :matchable(move) = verdict else return true
-  move.slide < layout.mounts.size
-    and can_match(layout, a, b, move.slide)
-    and closes_gap(layout, a, b, move)
+  match verdict {
+    :matchable(move) => move.slide < layout.mounts.size
+      and can_match(layout, a, b, move.slide, 0)
+      and closes_gap(layout, a, b, move)
+    :out_of_range(shortfall) =>
+      shortfall.slide < layout.mounts.size and falls_short(layout, a, b, shortfall)
+    :no_slide => true
+  }
+}
+
+// The mount at `index` is a slide that would do better than the verdict says, by a micrometer or
+// more.
+spec fn does_better(layout: Layout, a: Route, b: Route, index: Size, verdict: Verdict) -> Bool {
+  :slide(slide) = layout.mounts[index].part else return false
+  match verdict {
+    :matchable(move) => {
+      (at, reach) = (slide.position.units, move.travel.units.abs() - 1)
+      can_match(layout, a, b, index, 0)
+        and equal_between(a, b, index, slide, at - reach, at + reach)
+    }
+    :out_of_range(shortfall) => can_match(layout, a, b, index, shortfall.excess.units - 1)
+    :no_slide => a.passes(index) != b.passes(index)
+  }
 }
 
 // Of the slides that can match the routes, it takes the one with the shortest move. If none can, it
@@ -54,14 +92,24 @@ spec fn is_sound(layout: Layout, a: Route, b: Route, verdict: Verdict) -> Bool {
 pub fn judge(layout: Layout, a: Route, b: Route) -> Verdict {
   claim is_sound(layout, a, b, result)
   claim every index in 0..layout.mounts.size {
-    if can_match(layout, a, b, index) { result is :matchable(_) }
+    if can_match(layout, a, b, index, 0) { result is :matchable(_) }
   }
+
+  claim every index in 0..layout.mounts.size { not does_better(layout, a, b, index, result) }
 
   var best = Verdict.no_slide
   for index in 0..layout.mounts.size {
     invariant is_sound(layout, a, b, best)
+    invariant every earlier in 0..index { not does_better(layout, a, b, earlier, best) }
 
     verdict = judge_mount(layout, a, b, index)
+    proof beats_worse_verdicts(layout, a, b, index, best, verdict)
+    prove every earlier in 0..index {
+      if verdict.rank() < best.rank() { not does_better(layout, a, b, earlier, verdict) }
+    } by {
+      beats_worse_verdicts(layout, a, b, earlier, verdict, best)
+    }
+
     if verdict.rank() < best.rank() { best = verdict }
   }
 
@@ -78,8 +126,9 @@ fn Verdict.rank(self) -> (Int, Mm) {
 
 fn judge_mount(layout: Layout, a: Route, b: Route, index: Size) -> Verdict {
   require index < layout.mounts.size
-  claim (result is :matchable(_)) == can_match(layout, a, b, index)
+  claim (result is :matchable(_)) == can_match(layout, a, b, index, 0)
   claim is_sound(layout, a, b, result)
+  claim not does_better(layout, a, b, index, result)
 
   :slide(slide) = layout.mounts[index].part else return :no_slide
   extra_passes = b.passes(index) - a.passes(index)
@@ -98,4 +147,49 @@ fn judge_mount(layout: Layout, a: Route, b: Route, index: Size) -> Verdict {
   beyond = Mm.units(if needed < 0 { needed.floor_div(rate) } else { needed.ceil_div(rate) })
   excess = if needed < 0 { -beyond } else { beyond - slide.travel }
   :out_of_range(Shortfall { slide: index, travel: beyond - slide.position, excess })
+}
+
+proof fn beats_worse_verdicts(
+  layout: Layout,
+  a: Route,
+  b: Route,
+  index: Size,
+  better: Verdict,
+  worse: Verdict,
+) {
+  require index < layout.mounts.size
+  require is_sound(layout, a, b, better), is_sound(layout, a, b, worse)
+  claim if better.rank() <= worse.rank() and does_better(layout, a, b, index, better) {
+    does_better(layout, a, b, index, worse)
+  }
+
+  :slide(slide) = layout.mounts[index].part else return
+  (at, travel) = (slide.position.units, slide.travel.units)
+  match (better, worse) {
+    (:matchable(short), :matchable(long)) => {
+      (near, far) = (short.travel.units.abs() - 1, long.travel.units.abs() - 1)
+      stays_equal_between(a, b, index, slide, at - near, at + near, far - near)
+    }
+    (:matchable(_), :out_of_range(long)) =>
+      stays_equal_between(a, b, index, slide, 0, travel, long.excess.units - 1)
+    (:out_of_range(short), :out_of_range(long)) => {
+      (near, far) = (short.excess.units - 1, long.excess.units - 1)
+      stays_equal_between(a, b, index, slide, -near, travel + near, far - near)
+    }
+    else => {}
+  }
+}
+
+proof fn stays_equal_between(
+  a: Route,
+  b: Route,
+  index: Size,
+  slide: Slide,
+  from: Int,
+  to: Int,
+  slack: Int,
+) {
+  claim if slack >= 0 and equal_between(a, b, index, slide, from, to) {
+    equal_between(a, b, index, slide, from - slack, to + slack)
+  }
 }

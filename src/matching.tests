@@ -59,6 +59,16 @@ test "a long slide is no help if it's already near the wrong stop" {
     == :out_of_range(Shortfall { slide: 0, travel: -10, excess: 5 })
 }
 
+test "if no slide can match, the one that comes nearest is named" {
+  // T1 can come 5 mm forward, and T2 can go 25 mm back.
+  expect judge(two_slides(), through([1], 100), through([0], 160))
+    == :out_of_range(Shortfall { slide: 1, travel: 30, excess: 5 })
+
+  // T1 can go 45 mm back, and T2 can come 25 mm forward.
+  expect judge(two_slides(), through([1], 200), through([0], 100))
+    == :out_of_range(Shortfall { slide: 0, travel: 50, excess: 5 })
+}
+
 test "a slide that both photons go through can't match them" {
   expect judge(two_slides(), through([0], 100), through([0], each(100, 102))) == :no_slide
 }

@@ -11,7 +11,14 @@ pub data Route { legs: List<Leg> }
 
 pub fn Route.air(self) -> Int { @legs.sum(leg => leg.air) }
 pub fn Route.glass(self) -> Int { @legs.sum(leg => leg.glass) }
-pub fn Route.length(self) -> Int { @air() + @glass() }
+
+pub fn Route.length(self) -> Int {
+  claim result == @total()
+
+  @air() + @glass()
+}
+
+pub spec fn Route.total(self) -> Int { @legs.sum(leg => leg.air + leg.glass) }
 
 // How many times it goes through a mount.
 pub fn Route.passes(self, mount: Size) -> Size { @legs.count(leg => leg.mount == mount) }
