@@ -64,7 +64,7 @@ pub fn Light.end(self, index: Size) -> End {
 }
 
 // Light can go along these beams, one after another.
-spec fn Light.is_walk(self, walk: [Size]) -> Bool {
+pub spec fn Light.is_walk(self, walk: [Size]) -> Bool {
   (every index in walk { index < @beams.size })
     and every i in 1..walk.size { @beams[walk[i - 1]].next.has(walk[i]) }
 }

@@ -26,17 +26,79 @@ pub fn Route.passes(self, mount: Size) -> Size { @legs.count(leg => leg.mount ==
 // A route, with its place among the photon's routes, counting from 1.
 pub data Found { route: Route, number: Int, has_more: Bool }
 
+// Light can go along these beams from where the photon starts, and the last is the first of them
+// that arrives.
+pub spec fn is_way(light: Light, photon: Ray, meeting: Size, way: [Size]) -> Bool {
+  way.size > 0
+    and light.is_walk(way)
+    and light.beams[way[0]].ray == photon
+    and every i, beam in way { arrives(light, beam, meeting) == (i == way.size - 1) }
+}
+
+// The leg has all of its beam's air, and all the air and glass of the mount at its end.
+spec fn is_measured(light: Light, meeting: Size, leg: Leg) -> Bool {
+  beam = light.beams.get(leg.beam) else return false
+  part = light.layout.mounts.get(leg.mount)?.part else return false
+  per_step = if beam.ray.heading.is_diagonal() { 35_355_339 } else { 25_000_000 }
+  in_slide = if part is :slide(slide) { 25_000_000 + 2 * slide.position.units * 1000 } else { 0 }
+  beam.flight.hit == leg.mount
+    and leg.air == beam.flight.steps * per_step + in_slide
+    and leg.glass
+      == if leg.mount == meeting { 0 } else { lengths.glass_delay(part, beam.ray.color) }
+}
+
+pub spec fn is_route(light: Light, photon: Ray, meeting: Size, route: Route) -> Bool {
+  is_way(light, photon, meeting, route.legs.map(leg => leg.beam))
+    and every leg in route.legs { is_measured(light, meeting, leg) }
+}
+
 // The route with this number, or the last one if there are fewer, or none if the photon doesn't
 // reach `meeting`.
 //
 // Routes are numbered from the shortest, with every slide at 0. Otherwise moving a slide to match
 // two routes could give their numbers to others.
 pub fn find(light: Light, photon: Ray, meeting: Size, number: Int) -> Found? {
-  require number >= 1
+  require number >= 1, meeting < light.layout.mounts.size
+  claim if result is some(found) {
+    is_route(light, photon, meeting, found.route)
+      and (found.number == number or (1 <= found.number < number and not found.has_more))
+  }
 
   first = light.beams.find_where(beam => beam.ray == photon) else panic("every photon is traced")
+  (steps, arrivals) = search(light, first, meeting, number)
+  wanted = arrivals.first_items(number)
+  legs = steps_to(steps, try wanted.last())
+    .map(step => leg(light, steps[step].beam, meeting) else panic("a route stays on the table"))
+  Found { route: Route { legs }, number: wanted.size, has_more: arrivals.size > number }
+}
 
-  // This is Dijkstra's search, but a beam may be taken once for each route that's wanted.
+// The search keeps its routes as a tree, so that they share their beginnings.
+type Step { beam: Size, previous: Size? }
+
+// Each step goes on from an earlier one that hasn't arrived, except for the photon's first beam.
+spec fn is_tree(light: Light, first: Size, meeting: Size, steps: [Step]) -> Bool {
+  (every step in steps { step.beam < light.beams.size }) and every index, step in steps {
+    if step.previous is some(previous) {
+      previous < index
+        and light.beams[steps[previous].beam].next.has(step.beam)
+        and not arrives(light, steps[previous].beam, meeting)
+    } else {
+      step.beam == first
+    }
+  }
+}
+
+// Returns the tree, and its steps that arrive, from the shortest. It looks for one more than
+// `number`.
+//
+// This is Dijkstra's search, but a beam may be taken once for each route that's wanted.
+fn search(light: Light, first: Size, meeting: Size, number: Int) -> (List<Step>, List<Size>) {
+  require first < light.beams.size, meeting < light.layout.mounts.size
+  claim is_tree(light, first, meeting, result.0)
+  claim every step in result.1 {
+    step < result.0.size and arrives(light, result.0[step].beam, meeting)
+  }
+
   var steps: List<Step> = [Step { beam: first, previous: none }]
   var waiting = Heap<(Int, Size)>(), visits = List.filled(light.beams.size, 0)
   var arrivals = List<Size>()
@@ -57,22 +119,29 @@ pub fn find(light: Light, photon: Ray, meeting: Size, number: Int) -> Found? {
     }
   }
 
-  wanted = arrivals.first_items(number)
-  route = route_to(light, steps, try wanted.last(), meeting)
-  Found { route, number: wanted.size, has_more: arrivals.size > number }
+  (steps, arrivals)
 }
 
-// The search keeps its routes as a tree, so that they share their beginnings.
-type Step { beam: Size, previous: Size? }
+// The steps from the root of the tree to `last`.
+fn steps_to(steps: [Step], last: Size) -> List<Size> {
+  claim result.size > 0 and result[result.size - 1] == last
+  claim every i, index in result {
+    index < steps.size and steps[index].previous == if i == 0 { none } else { some(result[i - 1]) }
+  }
 
-fn route_to(light: Light, steps: [Step], last: Size, meeting: Size) -> Route {
-  var legs = List<Leg>(), at: Size? = last
+  var backward = List<Size>(), at: Size? = last
   while at is some(index) {
-    legs.push(leg(light, steps[index].beam, meeting) else panic("a route stays on the table"))
+    invariant if backward.is_empty() { at == last } else { backward[0] == last }
+    invariant every i, step in backward {
+      step < steps.size
+        and steps[step].previous == if i + 1 == backward.size { at } else { some(backward[i + 1]) }
+    }
+
+    backward.push(index)
     at = steps[index].previous
   }
 
-  Route { legs: legs.reversed() }
+  backward.reversed()
 }
 
 // Light that only hits the meeting point's housing hasn't arrived.
@@ -83,6 +152,10 @@ fn arrives(light: Light, index: Size, meeting: Size) -> Bool {
 }
 
 fn leg(light: Light, index: Size, meeting: Size) -> Leg? {
+  claim if result is some(measured) {
+    measured.beam == index and is_measured(light, meeting, measured)
+  }
+
   beam = light.beams[index]
   mount = try beam.flight.hit
   part = light.layout.mounts[mount].part
