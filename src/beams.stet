@@ -91,8 +91,13 @@ fn emitted(layout: Layout) -> RayNumbers {
   found
 }
 
+pub spec fn are_distinct(beams: [Beam]) -> Bool {
+  every i in 0..beams.size, j in 0..beams.size { i == j or beams[i].ray != beams[j].ray }
+}
+
 pub fn trace_all(layout: Layout) -> List<Beam> {
   claim terminates
+  claim are_distinct(result)
   claim every mount in layout.mounts { has_photons(result.map(beam => beam.ray), mount) }
   claim every beam in result { is_traced(layout, beam, result.map(each => each.ray)) }
 

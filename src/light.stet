@@ -6,6 +6,8 @@ import ./optics { Fate }
 
 // A beam ranks above those that it goes on as, except where it closes a loop.
 pub type Light { pub readonly layout: Layout, pub readonly beams: List<Beam>, ranks: List<Size> }
+  claim @beams == beams.trace_all(@layout)
+  claim beams.are_distinct(@beams)
   claim @ranks.size == @beams.size
   claim every beam in @beams { flight.is_flight_of(@layout, beam.ray, beam.flight) }
   claim every beam in @beams, next in beam.next {
@@ -13,7 +15,7 @@ pub type Light { pub readonly layout: Layout, pub readonly beams: List<Beam>, ra
   }
 
 pub fn Light.new(take layout: Layout) -> Light {
-  claim identical(result.layout, layout) and result.beams == beams.trace_all(layout)
+  claim identical(result.layout, layout)
 
   traced = beams.trace_all(layout)
   Light { ranks: finishing_order(traced), beams: traced, layout }
