@@ -65,10 +65,16 @@ spec fn is_clear(layout: Layout, ray: Ray, step: Int) -> Bool {
   }
 }
 
-// A flight is straight, crosses no mount, and ends on one or at the edge.
+spec fn is_over_table(layout: Layout, ray: Ray, step: Int) -> Bool {
+  1 <= column_after(ray, step) <= layout.size.columns
+    and 1 <= row_after(ray, step) <= layout.size.rows
+}
+
+// A flight is straight, stays over the table, crosses no mount, and ends on one or at the edge.
 pub spec fn is_flight_of(layout: Layout, ray: Ray, flight: Flight) -> Bool {
   flight.last.column == column_after(ray, flight.steps)
     and flight.last.row == row_after(ray, flight.steps)
+    and (every step in 1..flight.steps + 1 { is_over_table(layout, ray, step) })
     and (every step in 1..flight.steps { is_clear(layout, ray, step) })
     and if flight.hit is some(index) {
       flight.steps >= 1
@@ -76,8 +82,7 @@ pub spec fn is_flight_of(layout: Layout, ray: Ray, flight: Flight) -> Bool {
         and layout.mounts[index].area().covers(flight.last.column, flight.last.row)
     } else {
       (flight.steps == 0 or is_clear(layout, ray, flight.steps))
-        and not (1 <= column_after(ray, flight.steps + 1) <= layout.size.columns
-          and 1 <= row_after(ray, flight.steps + 1) <= layout.size.rows)
+        and not is_over_table(layout, ray, flight.steps + 1)
     }
 }
 
@@ -98,4 +103,18 @@ pub fn Occupancy.fly(self, ray: Ray) -> Flight {
   }
 
   Flight { steps, last, hit: none }
+}
+
+pub proof fn slides_change_no_flight(
+  one: Layout,
+  other: Layout,
+  ray: Ray,
+  first: Flight,
+  second: Flight,
+) {
+  require one.is_like(other), is_flight_of(one, ray, first), is_flight_of(other, ray, second)
+  claim first == second
+
+  prove every i, mount in one.mounts { mount.area() == other.mounts[i].area() }
+  prove first.steps == second.steps
 }

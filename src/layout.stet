@@ -24,6 +24,13 @@ pub proof fn no_hole_is_shared(layout: Layout, i: Size, j: Size, column: Int, ro
   }
 }
 
+// The same table, except that its slides may stand at other positions.
+pub spec fn Layout.is_like(self, other: Layout) -> Bool {
+  @size == other.size
+    and @mounts.size == other.mounts.size
+    and every i, mount in @mounts { mounts.is_alike(mount, other.mounts[i]) }
+}
+
 pub type Refusal = off_table | overlaps(Name) | name_taken(Name)
 
 pub fn Refusal.reason(self) -> Text {

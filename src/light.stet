@@ -6,7 +6,7 @@ import ./optics { Fate }
 
 // A beam ranks above those that it goes on as, except where it closes a loop.
 pub type Light { pub readonly layout: Layout, pub readonly beams: List<Beam>, ranks: List<Size> }
-  claim @beams == beams.trace_all(@layout)
+  claim beams.trace_all(@layout) returns _ and @beams == beams.trace_all(@layout)
   claim beams.are_distinct(@beams)
   claim @ranks.size == @beams.size
   claim every beam in @beams { flight.is_flight_of(@layout, beam.ray, beam.flight) }
@@ -97,4 +97,11 @@ pub fn Light.describe(self, index: Size) -> Text {
   }
 
   "{ray.color.nanometers} nm from {ray.hole} {ray.heading.arrow} {ending}"
+}
+
+pub proof fn slides_move_no_light(one: Light, other: Light) {
+  require one.layout.is_like(other.layout)
+  claim one.beams == other.beams
+
+  beams.slides_move_no_beam(one.layout, other.layout)
 }

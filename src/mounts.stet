@@ -133,3 +133,15 @@ pub fn Mount.screws(self) -> List<(Int, Int)> {
   if left == right and front == back { return [(left, front)] }
   [(left, front), (right, front), (left, back), (right, back)]
 }
+
+// The same mount, except that a slide may stand at another position.
+pub spec fn is_alike(one: Mount, other: Mount) -> Bool {
+  one.name == other.name
+    and one.hole == other.hole
+    and one.angle == other.angle
+    and if (one.part, other.part) is (:slide(first), :slide(second)) {
+      first.travel == second.travel
+    } else {
+      one.part == other.part
+    }
+}

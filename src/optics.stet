@@ -74,3 +74,14 @@ fn right_port(mount: Mount) -> Hole {
   facing = mount.facing()
   Hole { column: mount.hole.column + facing.up, row: mount.hole.row - facing.across }
 }
+
+pub proof fn slides_turn_no_ray(one: Mount, other: Mount) {
+  require mounts.is_alike(one, other)
+  require one.area().left >= 1, one.area().right <= grid.max_columns
+  require one.area().front >= 1, one.area().back <= grid.max_rows
+  claim every ray: Ray {
+    fate(one, ray) == fate(other, ray) and onward(one, ray) == onward(other, ray)
+  }
+
+  claim photons(one) == photons(other)
+}
