@@ -31,6 +31,15 @@ pub spec fn Layout.is_like(self, other: Layout) -> Bool {
     and every i, mount in @mounts { mounts.is_alike(mount, other.mounts[i]) }
 }
 
+// The same table, once the slide at `index` has gone back by `micrometers`.
+pub spec fn Layout.is_slid_from(self, before: Layout, index: Size, micrometers: Int) -> Bool {
+  before.is_like(self)
+    and index < @mounts.size
+    and (before.mounts[index].part, @mounts[index].part) is (:slide(from), :slide(to))
+    and to.position.units == from.position.units + micrometers
+    and every i, mount in @mounts { i == index or mount == before.mounts[i] }
+}
+
 pub type Refusal = off_table | overlaps(Name) | name_taken(Name)
 
 pub fn Refusal.reason(self) -> Text {

@@ -4,6 +4,8 @@ import ./light { Light }
 import ./optics { Ray }
 import ./search { Stretch }
 
+part proofs/routes
+
 // One beam, and the way through the mount at its end. Lengths are in nanometers.
 pub data Leg { beam: Size, mount: Size, air: Int, glass: Int }
 
@@ -116,4 +118,53 @@ fn length_at_rest(light: Light, index: Size, meeting: Size) -> Int {
   air
     + glass
     - if part is :slide(slide) { slide.position.units * lengths.per_slide_step } else { 0 }
+}
+
+// The same beams under the same number, once the slide at `index` has gone back by `micrometers`.
+// The route is longer by twice that for each time that it goes through the slide.
+pub spec fn is_lengthened(before: Found?, after: Found?, index: Size, micrometers: Int) -> Bool {
+  (some(one), some(other)) = (before, after) else return before is none and after is none
+  one.number == other.number
+    and one.has_more == other.has_more
+    and one.route.legs.map(leg => leg.beam) == other.route.legs.map(leg => leg.beam)
+    and other.route.passes(index) == one.route.passes(index)
+    and other.route.total() == one.route.total() + one.route.passes(index) * 2 * micrometers * 1000
+}
+
+// What matching takes a slide to do is what tracing the table again finds.
+pub proof fn slide_adds_twice_its_move(
+  before: Light,
+  after: Light,
+  index: Size,
+  micrometers: Int,
+  photon: Ray,
+  meeting: Size,
+  number: Int,
+) {
+  require after.layout.is_slid_from(before.layout, index, micrometers)
+  require number >= 1, meeting < before.layout.mounts.size
+  require find(before, photon, meeting, number) returns _,
+    find(after, photon, meeting, number) returns _
+  claim is_lengthened(
+    find(before, photon, meeting, number),
+    find(after, photon, meeting, number),
+    index,
+    micrometers,
+  )
+
+  prove before.layout.is_like(after.layout)
+
+  light.slides_move_no_light(before, after)
+  prove stretches_of(before, meeting) returns _
+  prove stretches_of(after, meeting) returns _
+  slides_change_no_stretch(before, after, meeting)
+  if (find(before, photon, meeting, number), find(after, photon, meeting, number))
+      is (some(one), some(other)) {
+    prove one.route.legs.map(leg => leg.beam) == other.route.legs.map(leg => leg.beam)
+    prove every i, leg in one.route.legs {
+      is_longer_leg(leg, other.route.legs[i], index, micrometers)
+    }
+
+    legs_add_up(one.route.legs, other.route.legs, index, micrometers)
+  }
 }
