@@ -94,6 +94,7 @@ pub fn Layout.replace(edit self, index: Size, mount: Mount) {
 
 pub fn Layout.remove(edit self, index: Size) {
   require index < @mounts.size
+  claim @mounts == (old @mounts).without(index) and @size == old @size
 
   _ = @mounts.remove(index)
 }

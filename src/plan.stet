@@ -4,15 +4,33 @@ import ./grid { TableSize }
 import ./layout { Layout }
 import ./mounts { Mount, Name, Part }
 
-// `source` and `meeting` are the names of the mounts that the user has marked.
-pub type Plan { pub readonly layout: Layout, source: Name? = none, meeting: Name? = none }
+// `source` and `meeting` are the names of the mounts that the user has marked. A file whose mark
+// named no such mount would be refused, so no plan may have one.
+pub type Plan {
+  pub readonly layout: Layout,
+  pub readonly source: Name? = none,
+  pub readonly meeting: Name? = none,
+}
+  claim @source is none
+    or any mount in @layout.mounts { @source == mount.name and is_source(mount.part) }
+  claim @meeting is none
+    or any mount in @layout.mounts { @meeting == mount.name and can_be_met_at(mount.part) }
 
 pub fn Plan.new(take layout: Layout) -> Plan { Plan { layout } }
 
-pub fn Plan.add(edit self, mount: Mount) { @layout.add(mount) }
+pub fn Plan.add(edit self, mount: Mount) {
+  claim if fails { self == old self }
+
+  @layout.add(mount)
+}
 
 // A mark follows its mount through a change of name.
 pub fn Plan.replace(edit self, index: Size, mount: Mount) {
+  require index < @layout.mounts.size, mount.part.kind() == @layout.mounts[index].part.kind()
+  claim if fails { self == old self }
+  claim @source_index() == (old self).source_index()
+  claim @meeting_index() == (old self).meeting_index()
+
   name = @layout.mounts[index].name
   @layout.replace(index, mount)
   if @source == name { @source = mount.name }
@@ -31,6 +49,14 @@ fn can_be_met_at(part: Part) -> Bool { part is :splitter(_) | :detector }
 
 // Makes a mount the source or the meeting point. Returns false if it can be neither.
 pub fn Plan.mark(edit self, index: Size) -> Bool {
+  require index < @layout.mounts.size
+  claim @layout == old @layout
+  claim match @layout.mounts[index].part {
+    :source(_) => result and @source_index() == index and @meeting == old @meeting
+    :splitter(_) | :detector => result and @meeting_index() == index and @source == old @source
+    else => not result and self == old self
+  }
+
   Mount { name, part, .. } = @layout.mounts[index]
   if is_source(part) {
     @source = name
@@ -45,12 +71,24 @@ pub fn Plan.mark(edit self, index: Size) -> Bool {
 
 // Until the user marks a source, it's the first that was placed.
 pub fn Plan.source_index(self) -> Size? {
+  claim if @source is some(name) {
+    result is some(index) and @layout.mounts[index].name == name
+  } else {
+    result == @layout.mounts.find_where(mount => mount.part is :source(_))
+  }
+
   @layout.mounts.find_where(
     mount => is_source(mount.part) and (@source is none or @source == mount.name)
   )
 }
 
 pub fn Plan.meeting_index(self) -> Size? {
+  claim if result is some(index) {
+    @meeting == @layout.mounts[index].name
+  } else {
+    @meeting is none
+  }
+
   @layout.mounts.find_where(mount => can_be_met_at(mount.part) and @meeting == mount.name)
 }
 
@@ -68,20 +106,22 @@ pub data Invalid { reason: Text }
 // A file may have been edited by hand, so its mounts are placed under the same rules as any others.
 pub fn Plan.from_json(bytes: [u8]) -> Plan {
   saved = json.decode_saved<Saved>(bytes) catch e { fail Invalid { reason: "{e}" } }
-  var plan = Plan { layout: Layout(saved.size), source: saved.source, meeting: saved.meeting }
+  var layout = Layout(saved.size)
   for mount in saved.mounts {
-    plan.add(mount) catch refusal {
+    layout.add(mount) catch refusal {
       fail Invalid { reason: "{mount.name} can't be placed: {refusal.reason()}" }
     }
   }
 
-  if plan.source is some(name) and plan.source_index() is none {
+  if saved.source is some(name)
+      and not layout.mounts.any(mount => mount.name == name and is_source(mount.part)) {
     fail Invalid { reason: "no source is called {name}" }
   }
 
-  if plan.meeting is some(name) and plan.meeting_index() is none {
+  if saved.meeting is some(name)
+      and not layout.mounts.any(mount => mount.name == name and can_be_met_at(mount.part)) {
     fail Invalid { reason: "no splitter or detector is called {name}" }
   }
 
-  plan
+  Plan { layout, source: saved.source, meeting: saved.meeting }
 }
