@@ -36,6 +36,9 @@ pub type App {
   past: List<Frozen<Plan>> = [],
   undone: List<Frozen<Plan>> = [],
 }
+  claim @light.layout == shown(@plan.value, @held).layout
+  claim @comparison.value
+    == comparison.compare(shown(@plan.value, @held), @light.value, @route_numbers)
 
 pub fn App.new(take plan: Plan) -> App {
   cursor = Hole { column: min(3, plan.layout.size.columns), row: plan.layout.size.rows.ceil_div(2) }
@@ -47,44 +50,46 @@ pub fn App.new(take plan: Plan) -> App {
 fn App.refuse(edit self, reason: Str) { @notice = :refused(reason) }
 
 // Every change to the plan comes through here, so the beams never lag behind it.
-fn App.switch_to(edit self, take plan: Frozen<Plan>) {
-  @plan = plan
-  @retrace()
-}
-
-fn App.retrace(edit self) {
-  shown = @with_held() catch _ { @plan.value }
-  @light = Frozen.of(Light(shown.layout))
-  @comparison = Frozen.of(comparison.compare(shown, @light.value, @route_numbers))
+fn App.switch_to(edit self, take plan: Frozen<Plan>, take held: Held?, numbers: RouteNumbers) {
+  on_screen = shown(plan.value, held)
+  light = Light(on_screen.layout)
+  @comparison = Frozen.of(comparison.compare(on_screen, light, numbers))
+  (@plan, @held, @light, @route_numbers) = (plan, held, Frozen.of(light), numbers)
 }
 
 // The plan with the held mount put down. Fails if that doesn't fit.
-fn App.with_held(self) -> Plan {
-  var changed = copy @plan.value
-  if @held is some(Held { mount, index }) {
-    if index is some(at) { changed.replace(at, mount) } else { changed.add(mount) }
-  }
-
+fn with_held(plan: Plan, held: Held) -> Plan {
+  var changed = copy plan
+  if held.index is some(at) { changed.replace(at, held.mount) } else { changed.add(held.mount) }
   changed
 }
 
-fn App.commit(edit self, take changed: Plan) {
-  if changed == @plan.value { return }
+fn shown(plan: Plan, held: Held?) -> Plan {
+  with_held(plan, held else return plan) catch _ { plan }
+}
+
+// Leaves the user's hands empty.
+fn App.commit(edit self, take changed: Plan, numbers: RouteNumbers) {
+  if changed == @plan.value {
+    if @held is not none { @hold(none) }
+    return
+  }
+
   @past.push(@plan)
   @undone.clear()
-  @switch_to(Frozen.of(changed))
+  @switch_to(Frozen.of(changed), none, numbers)
 }
 
 pub fn App.undo(edit self) {
   earlier = @past.pop() else return @refuse("There's nothing to undo.")
   @undone.push(@plan)
-  @switch_to(earlier)
+  @switch_to(earlier, none, @route_numbers)
 }
 
 pub fn App.redo(edit self) {
   later = @undone.pop() else return @refuse("There's nothing to redo.")
   @past.push(@plan)
-  @switch_to(later)
+  @switch_to(later, none, @route_numbers)
 }
 
 pub fn App.move_cursor(edit self, heading: Heading, holes: Size) {
@@ -112,16 +117,17 @@ const no_mount: Str = "There's no mount here."
 
 // A mount that doesn't fit here stays in the user's hand.
 pub fn App.place(edit self, kind: Kind) {
-  @held = Held { mount: placing.new_mount(@light.value, kind, @cursor), index: none }
-  @put_down()
+  require @held is none
+
+  held = Held { mount: placing.new_mount(@light.value, kind, @cursor), index: none }
+  if not @try_to_put_down(held) { @held = held }
 }
 
-fn App.hold(edit self, take held: Held?) {
-  @held = held
-  @retrace()
-}
+fn App.hold(edit self, take held: Held?) { @switch_to(@plan, held, @route_numbers) }
 
 pub fn App.pick_up(edit self) {
+  require @held is none
+
   index = @plan.layout.find_at(@cursor) else return @refuse(no_mount)
   mount = @plan.layout.mounts[index]
   @cursor = mount.hole
@@ -135,12 +141,18 @@ pub fn App.obstacle(self) -> Refusal? {
 }
 
 pub fn App.put_down(edit self) {
-  changed = @with_held() catch refusal {
-    return @refuse("It doesn't fit here: {refusal.reason()}.")
+  if @held is some(held) { _ = @try_to_put_down(held) }
+}
+
+// Returns false, and says why, if the mount doesn't fit.
+fn App.try_to_put_down(edit self, held: Held) -> Bool {
+  changed = with_held(@plan.value, held) catch refusal {
+    @refuse("It doesn't fit here: {refusal.reason()}.")
+    return false
   }
 
-  @held = none
-  @commit(changed)
+  @commit(changed, @route_numbers)
+  true
 }
 
 pub fn App.put_back(edit self) {
@@ -152,7 +164,7 @@ pub fn App.remove(edit self) {
   index = @plan.layout.find_at(@cursor) else return @refuse(no_mount)
   var changed = copy @plan.value
   changed.remove(index)
-  @commit(changed)
+  @commit(changed, @route_numbers)
 }
 
 // Returns false, and says why, if the mount wouldn't fit.
@@ -163,7 +175,7 @@ fn App.replace(edit self, index: Size, mount: Mount) -> Bool {
     return false
   }
 
-  @commit(changed)
+  @commit(changed, @route_numbers)
   true
 }
 
@@ -221,8 +233,7 @@ pub fn App.mark(edit self) {
     return @refuse("Only a source, a splitter or a detector can be marked.")
   }
 
-  if changed != @plan.value { @route_numbers = RouteNumbers {} }
-  @commit(changed)
+  @commit(changed, RouteNumbers {})
 }
 
 pub type Photon = a | b
@@ -236,8 +247,9 @@ pub fn App.change_route(edit self, photon: Photon, is_longer: Bool) {
   if not is_longer and found.number == 1 { return @refuse("That photon has no shorter route.") }
 
   number = found.number + if is_longer { 1 } else { -1 }
-  if photon is :a { @route_numbers.a = number } else { @route_numbers.b = number }
-  @retrace()
+  var numbers = copy @route_numbers
+  if photon is :a { numbers.a = number } else { numbers.b = number }
+  @switch_to(@plan, @held, numbers)
 }
 
 // Moves the slide to where the two paths are equal.
