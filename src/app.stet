@@ -37,6 +37,7 @@ pub type App {
   undone: List<Frozen<Plan>> = [],
 }
   claim @light.layout == shown(@plan.value, @held).layout
+  claim comparison.compare(shown(@plan.value, @held), @light.value, @route_numbers) returns _
   claim @comparison.value
     == comparison.compare(shown(@plan.value, @held), @light.value, @route_numbers)
 
@@ -169,6 +170,16 @@ pub fn App.remove(edit self) {
 
 // Returns false, and says why, if the mount wouldn't fit.
 fn App.replace(edit self, index: Size, mount: Mount) -> Bool {
+  require index < @plan.layout.mounts.size
+  claim result == (old @plan.layout).has_room(mount, index)
+  claim if result {
+    @plan.value.is_with(old @plan.value, index, mount) and @held is none
+  } else {
+    @plan == old @plan
+  }
+
+  claim @route_numbers == old @route_numbers
+
   var changed = copy @plan.value
   changed.replace(index, mount) catch refusal {
     @refuse("{@plan.layout.mounts[index].name} stays as it is: {refusal.reason()}.")
@@ -254,10 +265,29 @@ pub fn App.change_route(edit self, photon: Photon, is_longer: Bool) {
 
 // Moves the slide to where the two paths are equal.
 pub fn App.match_paths(edit self) {
+  require @held is none
+  claim if old @comparison.value is :paths(before) and before.verdict is some(:matchable(move)) {
+    @plan.layout.is_slid_from(old @plan.layout, move.slide, move.travel.units)
+      and @comparison.value is :paths(after)
+      and comparison.arrive_together(before, after, move.slide)
+  } else {
+    @plan == old @plan
+  }
+
   if @comparison.value is :paths(paths) and paths.verdict is some(:matchable(move)) {
+    spec (plan, light) = (@plan.value, @light.value)
+    prove identical(shown(plan, none), plan)
+    prove comparison.compare(plan, light, @route_numbers) returns _
     mount = @plan.layout.mounts[move.slide]
     :slide(slide) = mount.part else panic("a verdict names a slide")
-    _ = @replace(move.slide, Mount { ..mount, part: :slide(Slide { ..slide, position: move.to }) })
+    moved = Mount { ..mount, part: :slide(Slide { ..slide, position: move.to }) }
+    prove moved.area() == mount.area()
+    prove @plan.layout.has_room(moved, move.slide)
+    _ = @replace(move.slide, moved)
+    prove @held is none and @route_numbers == old @route_numbers
+    prove identical(shown(@plan.value, none), @plan.value)
+    prove comparison.compare(@plan.value, @light.value, @route_numbers) returns _
+    proof comparison.advice_is_good(plan, light, @plan.value, @light.value, @route_numbers, move)
   } else {
     @refuse("The paths aren't matchable.")
   }

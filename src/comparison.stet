@@ -1,6 +1,6 @@
 // The two photons' routes from the marked source to the meeting point.
 import ./light { Light }
-import ./matching { Verdict }
+import ./matching { Move, Verdict }
 import ./optics
 import ./plan { Plan }
 import ./routes { Found }
@@ -55,4 +55,53 @@ pub fn Paths.beams(self) -> Set<Size> {
   }
 
   beams
+}
+
+// The same two routes are compared, and now differ by at most a micrometer for each time that one
+// goes through the slide more than the other.
+pub spec fn arrive_together(before: Paths, after: Paths, slide: Size) -> Bool {
+  (some(old_a), some(old_b), some(a), some(b)) =
+    (before.a, before.b, after.a, after.b) else return false
+  (after.source, after.meeting) == (before.source, before.meeting)
+    and a.route.beams() == old_a.route.beams()
+    and b.route.beams() == old_b.route.beams()
+    and (b.route.total() - a.route.total()).abs()
+      <= 1000 * (b.route.passes(slide) - a.route.passes(slide)).abs()
+}
+
+// Once the slide is moved as advised, tracing and comparing afresh finds the paths equal.
+pub proof fn advice_is_good(
+  plan: Plan,
+  light: Light,
+  moved: Plan,
+  moved_light: Light,
+  numbers: RouteNumbers,
+  move: Move,
+) {
+  require light.layout == plan.layout, moved_light.layout == moved.layout
+  require compare(plan, light, numbers) returns _, compare(moved, moved_light, numbers) returns _
+  require compare(plan, light, numbers) is :paths(paths)
+    and paths.verdict == Verdict.matchable(move)
+  require moved.layout.is_slid_from(plan.layout, move.slide, move.travel.units)
+  require moved.source_index() == plan.source_index(), moved.meeting_index() == plan.meeting_index()
+  claim compare(plan, light, numbers) is :paths(before)
+    and compare(moved, moved_light, numbers) is :paths(after)
+    and arrive_together(before, after, move.slide)
+
+  :paths(before) = compare(plan, light, numbers) else return
+  (a, b) = optics.photons(light.layout.mounts[before.source]) else return
+  prove moved_light.layout.mounts[before.source] == light.layout.mounts[before.source]
+  routes.slide_adds_twice_its_move(
+    light, moved_light, move.slide, move.travel.units, a, before.meeting, numbers.a,
+  )
+  routes.slide_adds_twice_its_move(
+    light, moved_light, move.slide, move.travel.units, b, before.meeting, numbers.b,
+  )
+  :paths(after) = compare(moved, moved_light, numbers) else return
+  (some(old_a), some(old_b), some(new_a), some(new_b)) =
+    (before.a, before.b, after.a, after.b) else return
+  prove matching.closes_gap(light.layout, old_a.route, old_b.route, move)
+  prove routes.is_lengthened(old_a, new_a, move.slide, move.travel.units)
+  prove routes.is_lengthened(old_b, new_b, move.slide, move.travel.units)
+  matching.gap_is_closed(light.layout, old_a.route, old_b.route, move)
 }

@@ -53,7 +53,7 @@ pub fn Refusal.reason(self) -> Text {
 pub fn Layout.new(size: TableSize) -> Layout { Layout { size } }
 
 // Whether `mount` could join the table, once the one at `replacing` was taken off.
-spec fn Layout.has_room(self, mount: Mount, replacing: Size?) -> Bool {
+pub spec fn Layout.has_room(self, mount: Mount, replacing: Size?) -> Bool {
   @size.holds(mount.area())
     and every i in 0..@mounts.size { replacing == i or can_coexist(mount, @mounts[i]) }
 }

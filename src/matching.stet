@@ -40,7 +40,7 @@ spec fn can_match(layout: Layout, a: Route, b: Route, index: Size, slack: Int) -
 
 // After the move the slide is between its stops, and the routes differ by at most a micrometer for
 // each time that one goes through it more than the other.
-spec fn closes_gap(layout: Layout, a: Route, b: Route, move: Move) -> Bool {
+pub spec fn closes_gap(layout: Layout, a: Route, b: Route, move: Move) -> Bool {
   :slide(slide) = layout.mounts[move.slide].part else return false
   0 <= move.to <= slide.travel
     and slide.position + move.travel == move.to
@@ -192,4 +192,12 @@ proof fn stays_equal_between(
   claim if slack >= 0 and equal_between(a, b, index, slide, from, to) {
     equal_between(a, b, index, slide, from - slack, to + slack)
   }
+}
+
+pub proof fn gap_is_closed(layout: Layout, a: Route, b: Route, move: Move) {
+  require move.slide < layout.mounts.size, closes_gap(layout, a, b, move)
+  claim (
+    (b.total() + b.passes(move.slide) * 2 * move.travel.units * 1000)
+      - (a.total() + a.passes(move.slide) * 2 * move.travel.units * 1000)
+  ).abs() <= 1000 * (b.passes(move.slide) - a.passes(move.slide)).abs()
 }

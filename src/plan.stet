@@ -24,12 +24,20 @@ pub fn Plan.add(edit self, mount: Mount) {
   @layout.add(mount)
 }
 
+// It's `before` with `mount` at `index`, and the same two mounts are compared.
+pub spec fn Plan.is_with(self, before: Plan, index: Size, mount: Mount) -> Bool {
+  index < before.layout.mounts.size
+    and @layout.size == before.layout.size
+    and @layout.mounts == before.layout.mounts.with_item_at(index, mount)
+    and @source_index() == before.source_index()
+    and @meeting_index() == before.meeting_index()
+}
+
 // A mark follows its mount through a change of name.
 pub fn Plan.replace(edit self, index: Size, mount: Mount) {
   require index < @layout.mounts.size, mount.part.kind() == @layout.mounts[index].part.kind()
-  claim if fails { self == old self }
-  claim @source_index() == (old self).source_index()
-  claim @meeting_index() == (old self).meeting_index()
+  claim succeeds == (old @layout).has_room(mount, index)
+  claim if fails { self == old self } else { @is_with(old self, index, mount) }
 
   name = @layout.mounts[index].name
   @layout.replace(index, mount)

@@ -22,6 +22,7 @@ pub fn Route.length(self) -> Int {
 }
 
 pub spec fn Route.total(self) -> Int { @legs.sum(leg => leg.air + leg.glass) }
+pub spec fn Route.beams(self) -> [Size] { @legs.map(leg => leg.beam) }
 
 // How many times it goes through a mount.
 pub fn Route.passes(self, mount: Size) -> Size { @legs.count(leg => leg.mount == mount) }
@@ -51,7 +52,7 @@ spec fn is_measured(light: Light, meeting: Size, leg: Leg) -> Bool {
 }
 
 pub spec fn is_route(light: Light, photon: Ray, meeting: Size, route: Route) -> Bool {
-  is_way(light, photon, meeting, route.legs.map(leg => leg.beam))
+  is_way(light, photon, meeting, route.beams())
     and every leg in route.legs { is_measured(light, meeting, leg) }
 }
 
@@ -126,7 +127,7 @@ pub spec fn is_lengthened(before: Found?, after: Found?, index: Size, micrometer
   (some(one), some(other)) = (before, after) else return before is none and after is none
   one.number == other.number
     and one.has_more == other.has_more
-    and one.route.legs.map(leg => leg.beam) == other.route.legs.map(leg => leg.beam)
+    and one.route.beams() == other.route.beams()
     and other.route.passes(index) == one.route.passes(index)
     and other.route.total() == one.route.total() + one.route.passes(index) * 2 * micrometers * 1000
 }
@@ -160,7 +161,7 @@ pub proof fn slide_adds_twice_its_move(
   slides_change_no_stretch(before, after, meeting)
   if (find(before, photon, meeting, number), find(after, photon, meeting, number))
       is (some(one), some(other)) {
-    prove one.route.legs.map(leg => leg.beam) == other.route.legs.map(leg => leg.beam)
+    prove one.route.beams() == other.route.beams()
     prove every i, leg in one.route.legs {
       is_longer_leg(leg, other.route.legs[i], index, micrometers)
     }
