@@ -10,7 +10,6 @@ import extra/term_ui as ui
 import ./app { App, Notice }
 import ./export
 import ./grid { Column, Row, TableSize }
-import ./layout { Layout }
 import ./storage { PlanFile }
 import ./view
 
@@ -29,6 +28,8 @@ const time_to_stop = 5s
 
 const save_interval = 250ms
 
+claim never uses files except [files.read, storage.PlanFile.save, export_holes]
+
 type State { app: App, file: PlanFile }
 
 // Work goes on after a failure, with a warning, and the save is tried again.
@@ -41,7 +42,19 @@ fn save(path: Path, edit state: State) {
   state.app.save_problem = none
 }
 
-fn export_holes(options: Options, layout: Layout) -> Notice {
+// While a mount is carried, the screen shows holes that the plan doesn't have yet.
+fn export_holes(options: Options, app: App) -> Notice {
+  proved require app.held is none
+
+  // What's written is the layout that's drawn, and never over the layout's own file.
+  claim never uses files except [files.read, io.save]
+  claim before io.save(target, contents) {
+    contents == export.to_csv(app.light.layout).bytes
+      and last io.is_same_file(target, own) returned false
+      and own == options.file.path()
+  }
+
+  layout = app.plan.layout
   path: Path = options.export?.path() else "holes.csv"
   {
     // Until the layout's file exists, there's no telling whether the two names are one file.
@@ -65,10 +78,9 @@ fn show(options: Options, edit state: State) {
     save(options.file.path(), edit state)
   }
 
-  // While a mount is carried, the screen shows holes that the plan doesn't have yet.
   if state.app.held is none and ui.is_pressed(:char('e')) {
     save(options.file.path(), edit state)
-    state.app.notice = export_holes(options, state.app.plan.layout)
+    state.app.notice = export_holes(options, state.app)
   }
 }
 

@@ -2,7 +2,8 @@
 import tasks
 import extra/tui
 import server/scenarios {
-  HostProcess, becomes_true, read_file, run_command, start_command, write_file,
+  DiskFault, HostProcess, becomes_true, power_loss, read_file, run_command, set_disk_fault,
+  start_command, write_file,
 }
 import ./plan { Plan }
 import ./typing { right }
@@ -56,6 +57,62 @@ test "a change is saved within a moment, so it survives a kill" with scenarios {
     _ = tasks.sleep(1s)
     process.signal(:kill)
     expect saved_names() == ["M1"]
+  })
+}
+
+test "a change is saved while keys keep coming, a dialog is open or a mount is carried"
+    with scenarios {
+  on_machine(() => {
+    process = start()
+    process.type_text("m" + each("", "?", "n", " "))
+    for _ in 0..6 {
+      _ = tasks.sleep(50ms)
+      process.type_text(right)
+    }
+
+    expect saved_names() == ["M1"]
+    process.signal(:kill)
+  })
+}
+
+test "a kill, a power cut or a bad disk during a save leaves the old layout or the new"
+    with scenarios {
+  on_machine(() => {
+    process = start()
+    press(process, "m", "M1: mirror")
+    _ = tasks.sleep(1s)
+    simulate(() => {
+      process.type_text("{right}de")
+      _ = tasks.sleep(1s)
+    })
+
+    expect saved_names() == ["M1"] or saved_names() == ["M1", "D1"]
+  })
+}
+
+test "a save that fails is shown, and tried again until it works" with scenarios {
+  on_machine(() => {
+    process = start()
+    set_disk_fault(each(DiskFault.full, :error))
+    press(process, "m", "NOT SAVED")
+    set_disk_fault(:ok)
+    press(process, "", "q quit")
+    power_loss()
+    expect saved_names() == ["M1"]
+  })
+}
+
+test "an edit by hand isn't overwritten, even once an undo has gone back to the saved layout"
+    with scenarios {
+  on_machine(() => {
+    process = start()
+    press(process, "m", "M1: mirror")
+    _ = tasks.sleep(1s)
+    by_hand = (read_file("lab.json") else "").replace("M1", "Mine")
+    write_file("lab.json", by_hand)
+    press(process, "r", "NOT SAVED: something else has changed the file")
+    process.type_text("uq")
+    expect process.wait_for_exit(10s) == 1 and read_file("lab.json") == by_hand
   })
 }
 

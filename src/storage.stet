@@ -33,6 +33,12 @@ pub fn PlanFile.holds(self, plan: Plan) -> Bool { @saved is some(saved) and save
 
 // It never overwrites what a second window, or an editor, has put in the file.
 pub fn PlanFile.save(edit self, path: Path, plan: Frozen<Plan>) {
+  claim never uses files except [io.update]
+
+  // A plan only counts as saved once it has been written.
+  claim @holds(plan.value) == succeeds
+  claim if succeeds { (old self).holds(plan.value) or io.update returned _ }
+
   if @holds(plan.value) { return }
   contents = Frozen.of(plan.value.to_json().into_bytes())
   @saved = none
