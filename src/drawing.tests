@@ -1,5 +1,7 @@
 import ./bench { mount, table_with }
+import ./grid { Heading }
 import ./layout { Layout }
+import ./optics { Ray }
 
 fn picture_of(layout: Layout, cursor: Hole, size: (Int, Int)) -> Text {
   var frame = Frame.new(size)
@@ -93,4 +95,80 @@ test "every beam that leaves the table or closes a loop has its flag, and nothin
   }
 
   expect diagonal_exits > 50 and loops > 20
+}
+
+// The character at each hole of a table that's drawn small and whole, with its style.
+fn holes_of(light: Light, marks: Marks) -> Map<Hole, (Char, Style)> {
+  size = light.layout.size
+  var frame = Frame.new((2 * size.columns + 6, size.rows + 3))
+  draw(edit frame, light, marks)
+  var holes = Map<Hole, (Char, Style)>()
+  for y, runs in frame.runs()[2..size.rows + 2] {
+    cells = runs.flat_map(run => run.text.char_list().map(char => (char, run.style)))
+    for column in 1..=size.columns {
+      holes[Hole { column, row: size.rows - y }] = cells[3 + 2 * column]
+    }
+  }
+
+  holes
+}
+
+table strokes(heading: Heading) -> Str {
+  :east or :west           => "─"
+  :north or :south         => "│"
+  :northeast or :southwest => "\u{2571}"
+  :northwest or :southeast => "\u{2572}"
+}
+
+test "a beam is drawn over just the holes that it crosses, along its way and in its color" {
+  var diagonals = 0
+  for seed in 0..100 {
+    light = Light(bench.random_table(seed))
+    var crossing = Map<Hole, List<Ray>>()
+    for beam in light.beams {
+      var hole = beam.ray.hole
+      for _ in 0..beam.flight.steps {
+        hole = light.layout.size.step(hole, beam.ray.heading) else panic("it's over the table")
+        crossing.get_or_insert(hole, []).push(beam.ray)
+      }
+    }
+
+    // The cursor is on the source.
+    for hole, (char, style) in holes_of(light, Marks { cursor: Hole { column: 5, row: 7 } }) {
+      if light.layout.find_at(hole) is not none { continue }
+      match crossing.get(hole) else [] {
+        [] => expect char is '·' | 'A'..='Z' | '0'..='9'
+        [ray] => {
+          expect "{char}" == strokes(ray.heading) or "{char}" == ray.heading.arrow
+          expect style.color == glyphs.ink(ray.color)
+          if ray.heading.is_diagonal() { diagonals += 1 }
+        }
+        else => expect char != '·'
+      }
+    }
+  }
+
+  expect diagonals > 100
+}
+
+test "no two colors, and no two ways that a mirror can face, look the same" {
+  expect Color.all.all(one => Color.all.count(other => glyphs.ink(one) == glyphs.ink(other)) == 1)
+  faces = List.filled_by(16, angle => glyphs.mount_at(mount("M1", 1, 1, angle, :mirror), 0, true).0)
+  expect Set.of(faces).size == 16
+
+  // A face is upright when the mirror looks along a row.
+  for angle in [1, 7, 9, 15] { expect faces[angle].ends_with("|") }
+}
+
+test "the rulers give the cursor's hole, however far the table has scrolled" {
+  cursor = Hole { column: each(1, 33, 122, 236), row: each(1, 40, 80) }
+  picture = picture_of(Layout(TableSize { columns: 240, rows: 80 }), cursor, (54, 21))
+  [(x, y)] = places_of('+', picture) else panic("there's one cursor")
+  expect picture.lines()[0][x..].starts_with("{cursor.column}")
+  expect picture.lines()[y].words().first() == "{cursor.row}"
+}
+
+test "the longest name is drawn whole" {
+  layout = table_with([mount("Delay_arm-12", each(1, 12, 24), each(1, 18), 0, :block)])
+  expect picture_of(layout, Hole { column: 5, row: 5 }, (54, 21)).contains("Delay_arm-12")
 }

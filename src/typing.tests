@@ -1,5 +1,6 @@
 // Runs the view with no terminal, for the tests of the screen.
 import extra/term_ui as ui
+import extra/tui
 import ./app { App }
 import ./bench
 import ./mounts { Mount }
@@ -21,6 +22,9 @@ pub fn Desk.new(mounts: [Mount]) -> Desk {
 // Returns the text on the screen afterward.
 pub fn Desk.press(edit self, keys: Str) -> ignorable Text {
   @session.send_keys(keys)
-  frame = @session.render((edit provider) => with ui.View = edit provider { view.show(edit @app) })
-  frame.text()
+  @frame().text()
+}
+
+pub fn Desk.frame(edit self) -> tui.Frame {
+  @session.render((edit provider) => with ui.View = edit provider { view.show(edit @app) })
 }

@@ -1,3 +1,4 @@
+import extra/tui
 import ./bench { mount }
 import ./grid { Hole }
 import ./typing { Desk, down, left, right, up }
@@ -63,6 +64,38 @@ test "a carried mount can't be put on another, and Esc puts it back" {
   expect desk.press("xu ").contains("It doesn't fit here")
   expect desk.press("\x1b").contains("M1: mirror on hole 4,10")
   expect desk.press("u").contains("nothing to undo")
+}
+
+test "each kind of mount is placed by the key that the README gives" {
+  (key, placed) = each(
+    ("p", "S1: source"),
+    ("m", "M1: mirror"),
+    ("s", "BS1: splitter"),
+    ("t", "T1: slide"),
+    ("f", "F1: filter"),
+    ("g", "G1: glass"),
+    ("d", "D1: detector"),
+    ("k", "K1: block"),
+  )
+  var desk = Desk([])
+  expect desk.press("\x1b[1;2C" + key).contains("{placed} on hole 8,9")
+}
+
+// What's drawn on this background.
+fn Desk.highlighted(edit self, background: tui.Color) -> Text {
+  runs = @frame().runs().flat_map(line => line.filter(run => run.style.background == background))
+  runs.map(run => run.text).join("").trim()
+}
+
+test "the meeting point stands out, and so does a carried mount that doesn't fit" {
+  var desk = Desk([bench.source(), mount("K1", 4, 9, 0, :block), mount("D1", 4, 10, 8, :detector)])
+  (yellow, red) = (tui.Color.numbered(220), glyphs.flag.background)
+  desk.press("{up}{right}*")
+  expect desk.highlighted(yellow) == "D←" and desk.highlighted(red) == ""
+  desk.press(" {right}")
+  expect desk.highlighted(yellow) == "D←" and desk.highlighted(red) == ""
+  desk.press("{left}{down}")
+  expect desk.highlighted(red) == "D←"
 }
 
 // Each choice is one of the keys that the screen listens for.
