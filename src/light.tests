@@ -25,6 +25,8 @@ test "routes that join again aren't a loop" {
 test "a beam's end names the mount, and says why it's the end" {
   expect report([bench.source(), mount("D1", 8, 10, 8, :detector), mount("M1", 8, 9, 0, :mirror)])
     == ["810 nm from 3,10 → is detected by D1", "810 nm from 3,9 → hits the housing of M1"]
+  expect report([bench.source(), mount("K1", 8, 10, 0, :block)])[0]
+    == "810 nm from 3,10 → is stopped by K1"
 }
 
 fn can_return(light: Light, start: Size) -> Bool {

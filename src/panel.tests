@@ -96,6 +96,30 @@ test "a slide that's too short isn't called matchable, and = leaves it alone" {
   expect desk.app.plan.layout.mounts[1].part == slide(50, 20)
 }
 
+test "the advice is about the slide that's in the path, and not one that stands by" {
+  spare = [mount("T9", 20, 1, 8, slide(25, 0))]
+  (travel, advice): (Mm, Str) = each(
+    (75, "Slide T1 42.500 mm back, to 62.500 mm. ├─────●────────────○────┤"),
+    (50, "T1 would have to go 42.500 mm back"),
+  )
+  mounts = hong_ou_mandel(slide(travel, 20))
+  var desk = meeting_at_last(mounts[..1] + spare + mounts[1..])
+  expect desk.panel("").contains(advice)
+  desk.press("=")
+  expect desk.app.plan.layout.mounts[1] == spare[0]
+}
+
+test "the paths aren't called matched while the slide is a micrometer off" {
+  var desk = meeting_at_last(hong_ou_mandel(slide(75, 62.499)))
+  expect desk.panel("")
+    .contains("A is 0.002 mm longer, so 0.007 ps later. MATCHABLE (press =) Slide T1 0.001 mm back")
+}
+
+test "a loop is a stray beam, even if none leaves the table" {
+  var desk = Desk(bench.ring() + [mount("K1", 4, 9, 0, :block), mount("K2", 6, 8, 0, :block)])
+  expect desk.panel("").ends_with("the meeting point. ∞ 1 beam in a loop")
+}
+
 test "a and A go through the laps of a ring" {
   var desk = meeting_at_last(bench.ring() + [mount("D1", 6, 8, 4, :detector)])
   expect desk.panel("").contains("route 1+ - air 125.000 - glass 5.263 - total 130.263")

@@ -27,3 +27,19 @@ test "failed saves leave a whole layout, and don't stand in the way of the next"
   Disk.restart(Sim.below(9))
   expect open("lab.json", size).0 == version(1).value
 }
+
+test "a file that something else has put back to an earlier version is left alone" {
+  var file = open("lab.json", size).1
+  for mounts in 1..=2 { file.save("lab.json", version(mounts)) }
+  io.save("lab.json", version(1).value.to_json())
+  expect file.save("lab.json", version(3)) fails FileProblem {
+    reason: "something else has changed the file",
+  }
+
+  expect open("lab.json", size).0 == version(1).value
+}
+
+test "a file that can't be read isn't taken for a new one" {
+  io.make_folders("lab.json")
+  expect open("lab.json", size) fails FileProblem { .. }
+}
