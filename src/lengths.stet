@@ -23,6 +23,13 @@ table excess_index(color: Color) -> Int {
 // How much longer the light takes through a part's glass than through the same thickness of air.
 // Both ways out of a splitter cube have the same glass.
 pub fn glass_delay(part: Part, color: Color) -> Int {
+  // No glass is left out. In N-BK7, each micrometer delays any of the colors by 500 to 600 nm.
+  claim match part {
+    :splitter(glass) | :glass(glass) => is_delay_of(result, glass.thickness)
+    :filter(filter) => is_delay_of(result, filter.thickness)
+    :source(_) | :mirror | :slide(_) | :detector | :block => result == 0
+  }
+
   thickness = match part {
     :splitter(glass) | :glass(glass) => glass.thickness
     :filter(filter) => filter.thickness
@@ -30,6 +37,10 @@ pub fn glass_delay(part: Part, color: Color) -> Int {
   }
 
   (thickness.units * excess_index(color) + 500) / 1000
+}
+
+spec fn is_delay_of(delay: Int, thickness: Mm) -> Bool {
+  500 * thickness.units <= delay <= 600 * thickness.units
 }
 
 // The light goes out to a slide's mirrors and back, so each micrometer of travel counts twice.

@@ -59,6 +59,9 @@ pub fn Light.end(self, index: Size) -> End {
       @beams[index].flight.hit == mount and mount < @layout.mounts.size
   }
 
+  // No beam just stops where it's said to go on, or goes on where it's said to stop.
+  claim (result is :closes_loop(_) | :reaches(_, :goes_on)) == (@beams[index].next.size > 0)
+
   beam = @beams[index]
   mount = beam.flight.hit else return :edge
   if beam.next.any(next => @ranks[next] >= @ranks[index]) { return :closes_loop(mount) }

@@ -127,6 +127,7 @@ pub fn Mount.area(self) -> Area {
 
 // The column and row of each screw. A large mount has one in each corner.
 pub fn Mount.screws(self) -> List<(Int, Int)> {
+  claim result.has((@hole.column, @hole.row))
   claim every screw in result { @area().covers(screw.0, screw.1) }
 
   Area { left, right, front, back } = @area()
