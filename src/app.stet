@@ -281,11 +281,9 @@ pub fn App.match_paths(edit self) {
     mount = @plan.layout.mounts[move.slide]
     :slide(slide) = mount.part else panic("a verdict names a slide")
     moved = Mount { ..mount, part: :slide(Slide { ..slide, position: move.to }) }
-    prove moved.area() == mount.area()
     prove @plan.layout.has_room(moved, move.slide)
     _ = @replace(move.slide, moved)
     prove @held is none and @route_numbers == old @route_numbers
-    prove identical(shown(@plan.value, none), @plan.value)
     prove comparison.compare(@plan.value, @light.value, @route_numbers) returns _
     proof comparison.advice_is_good(plan, light, @plan.value, @light.value, @route_numbers, move)
   } else {

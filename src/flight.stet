@@ -114,7 +114,4 @@ pub proof fn slides_change_no_flight(
 ) {
   require one.is_like(other), is_flight_of(one, ray, first), is_flight_of(other, ray, second)
   claim first == second
-
-  prove every i, mount in one.mounts { mount.area() == other.mounts[i].area() }
-  prove first.steps == second.steps
 }

@@ -101,7 +101,6 @@ pub fn judge(layout: Layout, a: Route, b: Route) -> Verdict {
 
   var best = Verdict.no_slide
   for index in 0..layout.mounts.size {
-    invariant is_sound(layout, a, b, best)
     invariant every earlier in 0..index { not does_better(layout, a, b, earlier, best) }
 
     verdict = judge_mount(layout, a, b, index)

@@ -153,15 +153,13 @@ pub proof fn slide_adds_twice_its_move(
     micrometers,
   )
 
-  prove before.layout.is_like(after.layout)
-
   light.slides_move_no_light(before, after)
-  prove stretches_of(before, meeting) returns _
-  prove stretches_of(after, meeting) returns _
   slides_change_no_stretch(before, after, meeting)
   if (find(before, photon, meeting, number), find(after, photon, meeting, number))
       is (some(one), some(other)) {
     prove one.route.beams() == other.route.beams()
+
+    // Only the legs that end on the slide are longer.
     prove every i, leg in one.route.legs {
       is_longer_leg(leg, other.route.legs[i], index, micrometers)
     }

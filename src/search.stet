@@ -70,9 +70,11 @@ fn explore(
   var arrivals = List<Size>()
   waiting.push((stretches[first].length, 0), (a, b) => a < b)
   while arrivals.size <= number and waiting.pop((a, b) => a < b) is some((length, step)) {
-    invariant visits.size == beams.size and steps.size > 0 and steps[0].beam == first
+    // The tree only grows at its leaves.
     invariant is_tree(beams, stretches, first, steps)
     invariant every count in visits { count >= 0 }
+
+    // No step is dropped until its beam has been taken, so an empty heap leaves nothing untried.
     invariant every index, each in steps {
       visits[each.beam] > 0 or any item in waiting.items() { item.1 == index }
     }
@@ -89,18 +91,11 @@ fn explore(
       continue
     }
 
-    spec before = steps
     for at, next in beams[beam].next {
-      invariant before.is_prefix_of(steps)
-      invariant every index: Size {
-        if has_beam(before, index) { has_beam(steps, index) }
-      }
-
       invariant every done in beams[beam].next[..at] { has_beam(steps, done) }
 
       waiting.push((length + stretches[next].length, steps.size), (a, b) => a < b)
       steps.push(Step { beam: next, previous: step })
-      prove steps[steps.size - 1].beam == next
     }
   }
 
