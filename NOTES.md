@@ -7,6 +7,8 @@
   hole to the side. So 1 mm of travel adds 2 mm of path.
 - "Within the slide's range" is taken to mean between its two stops, counted from where it stands,
   and by one slide alone. A difference that only two slides together could close isn't matchable.
+- "Reach a meeting point" is taken to mean any of a splitter's four faces. So paths can be matched
+  at a splitter that's turned so that the two photons never leave it together, with no warning.
 - Brightness and polarization aren't modeled, so a route counts however many splitters dim it.
 
 ## Rules that always hold
@@ -45,12 +47,15 @@
 - A photon's routes are numbered from the shortest, as if every slide stood at 0, and each lap of a
   loop is another route. `1+` means that there are longer ones. The choice of route isn't saved.
 - With several sources, the first is compared until `*` is pressed on another.
-- Of several slides that could match, the one with the shortest move is advised.
+- Of several slides that could match, the one with the shortest move is advised. If none can, the
+  one that falls least short is named. Of two that tie, it's the one that was placed first.
+- "Back" is away from the beam, which lengthens the path.
 
 ### Files
 - A change is saved within a quarter of a second, and again on leaving. A new file is only made once
   something is placed.
 - A file that's damaged or breaks a rule is refused, and left as it is.
-- If a save fails, or something else has changed the file, the screen says NOT SAVED. If that's
-  still so on leaving, the layout is printed, and the exit code is 1.
-- An export replaces an earlier one without asking, but never the layout's own file.
+- If a save fails, or finds that something else has changed the file, the screen says NOT SAVED. If
+  that's still so on leaving, the layout is printed, and the exit code is 1.
+- An export replaces an earlier one without asking, but never the layout's own file. `e` does
+  nothing while a mount is carried.

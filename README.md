@@ -55,18 +55,47 @@ A file that doesn't exist yet starts as an empty table, of 24 by 18 holes unless
 A `!` on the border flags a beam that leaves the table, and `∞` one that closes a loop.
 
 ## What's proved
-- No two mounts overlap, or share a screw hole or a name, and none hangs over the edge. That holds
-  for a layout from a hand-edited file too. A mount with room and a free name is always accepted.
-- Following the beams always finishes. Both photons of every source are traced, and so is all the
-  light that a mount sends on. Each beam runs straight to the first mount in its way, or else to the
-  table's edge. Light can't go round a loop without passing a flag.
-- Given two paths' lengths, they're called matchable exactly when one slide can take their
-  difference through zero between its stops. The advised position is between the stops, and leaves
-  at most 1 µm for each time that one path goes through the slide more than the other.
+- **Mounts.** No two overlap, or share a screw hole or a name, and none hangs over the edge. That
+  holds for a layout from a hand-edited file too. A mount with room and a free name is always
+  accepted. How large each mount is, and so which holes it takes, is only tested.
+- **Beams.** Following them always finishes. Both photons of every source are traced, and so is all
+  the light that a mount sends on. Each beam runs straight over the table to the first mount in its
+  way, or else to the edge. In every loop, some beam is marked as closing it. What each kind of
+  mount does to light is only tested, and so is that only real loops are marked.
+- **Routes.** The two that are compared start at the marked source's photons A and B, follow the
+  traced beams, and end where they first arrive at the meeting point. A photon is only said not to
+  arrive if no beams lead there. A route's length has all of its air, and a delay for each piece of
+  glass before the meeting point. The exact size of that delay is only tested, against the glass's
+  dispersion formula. That routes are numbered from the shortest, and that light on a housing
+  hasn't arrived, are tested against plain versions and examples.
+- **Matching.** Two routes are called matchable exactly when one slide can take their difference
+  through zero between its stops. The advised position is between the stops, and no slide that
+  could match has a move that's shorter by a micrometer or more. If none can match, the one that
+  comes nearest is named, with how far past its stop it would have to go, rounded up to a
+  micrometer.
+- **Following the advice.** Moving a slide changes no beam and no route's number, and adds twice
+  the move each time that a route goes through it. `=` moves the advised slide and no other mount.
+  The same two routes are then compared, and differ by at most 1 µm for each time that one goes
+  through the slide more than the other. If they aren't matchable, `=` leaves the layout alone.
+- **Nothing is stale.** After every edit, undo and redo, the beams and the comparison are those of
+  the layout as it now is.
+- **Files.** Only saving and exporting write to the disk. An export is made from the layout whose
+  beams are shown, never while a mount is carried, and only after a check has found that it isn't
+  the layout's own file. A changed layout only counts as saved once a write has succeeded.
+
+The proofs are about work that finishes without a panic. They don't rule one out, and only the
+tracing is proved to finish.
 
 ## What's only tested
-- How large each mount is, what it does to light, and that only real loops are flagged.
-- Finding the routes and adding up their air and glass. These are compared with a plain walk over
-  random tables, and with the dispersion formula for the glass. Slides are also moved as advised,
-  and the table traced again.
-- The screen and the keys, the export, and saving through kills, disk faults and a second window.
+- Everything between those results and the screen: the panel's words and numbers, such as which
+  photon is late and which way the slide goes, and how beams, flags, names and rulers are drawn.
+- Which key does what, typing values, undo and redo, and the table that's shown while a mount is
+  carried.
+- The export's rows. Their holes are compared with those that are drawn, on random tables.
+- That a saved layout reads back the same, and survives kills, power cuts, disk faults, a second
+  window and an edit by hand.
+- The example: that it gives the screen above, and that each detector sees both photons.
+
+## What's checked as it runs
+- A length, a name or an angle that's typed or read from a file is refused if it's out of range, and
+  so is a slide's position past its travel.
