@@ -69,6 +69,11 @@ test "if no slide can match, the one that comes nearest is named" {
     == :out_of_range(Shortfall { slide: 0, travel: 50, excess: 5 })
 }
 
+test "of two slides that would do equally well, the first is advised" {
+  expect judge(two_slides(), through([1], 100), through([0], 104))
+    == :matchable(Move { slide: 0, to: 3, travel: -2 })
+}
+
 test "a slide that both photons go through can't match them" {
   expect judge(two_slides(), through([0], 100), through([0], each(100, 102))) == :no_slide
 }
