@@ -1,6 +1,6 @@
 import ./app { App }
 import ./bench { hong_ou_mandel, mount, slide }
-import ./mounts { Mount }
+import ./mounts { Mount, Source }
 import ./plan { Plan }
 import ./typing { Desk, down, up }
 
@@ -50,6 +50,15 @@ test "it says which photon is late, and which way the slide has to go" {
     "total 450.000 465.000 B is 15.000 mm longer, so 50.035 ps later. MATCHABLE (press =) "
       + "Slide T1 7.500 mm forward, to 62.500 mm. ├──────────────────○─●──┤"
   )
+}
+
+// The photons meet at the coating, behind 5 mm of BS1's glass. That delays 405 nm by 2.910 mm, and
+// 810 nm by 2.631 mm.
+test "photons of two colors are matched at the splitter's center, and not at its faces" {
+  source = mount("S1", 3, 10, 0, :source(Source { a: :violet, b: :infrared }))
+  var desk = meeting_at_last([source] + hong_ou_mandel(slide(75, 62.5))[1..])
+  expect desk.panel("")
+    .contains("A is 0.279 mm longer, so 0.930 ps later. MATCHABLE (press =) Slide T1 0.139 mm back")
 }
 
 // The same table seen in a mirror, so that the slide is in photon A's path.
