@@ -39,16 +39,17 @@ pub spec fn is_way(light: Light, photon: Ray, meeting: Size, way: [Size]) -> Boo
     and every i, beam in way { arrives(light, beam, meeting) == (i == way.size - 1) }
 }
 
-// The leg has all of its beam's air, and all the air and glass of the mount at its end.
+// The leg has all of its beam's air, and all the air and glass that the light goes through in the
+// mount at its end. At the meeting point, that's as far as the center.
 spec fn is_measured(light: Light, meeting: Size, leg: Leg) -> Bool {
   beam = light.beams.get(leg.beam) else return false
   part = light.layout.mounts.get(leg.mount)?.part else return false
   per_step = if beam.ray.heading.is_diagonal() { 35_355_339 } else { 25_000_000 }
   in_slide = if part is :slide(slide) { 25_000_000 + 2 * slide.position.units * 1000 } else { 0 }
+  delay = lengths.glass_delay(part, beam.ray.color)
   beam.flight.hit == leg.mount
     and leg.air == beam.flight.steps * per_step + in_slide
-    and leg.glass
-      == if leg.mount == meeting { 0 } else { lengths.glass_delay(part, beam.ray.color) }
+    and leg.glass == if leg.mount == meeting { delay / 2 } else { delay }
 }
 
 pub spec fn is_route(light: Light, photon: Ray, meeting: Size, route: Route) -> Bool {

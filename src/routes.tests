@@ -66,7 +66,6 @@ fn walk(
   if flown + glass > walk_limit { return }
   index = layout.find_at(hole) else return walk(layout, here, meeting, flown, glass, edit found)
   for next in optics.onward(layout.mounts[index], here) {
-    if index == meeting { return found.push((flown, glass)) }
     (more_air, micrometers) = match layout.mounts[index].part {
       :slide(_) => (25.0, 0)
       :splitter(block) | :glass(block) => (0.0, block.thickness.units)
@@ -75,14 +74,9 @@ fn walk(
     }
 
     excess = if ray.color is :red { 0.536742 } else { 0.526265 }
-    walk(
-      layout,
-      next,
-      meeting,
-      flown + more_air,
-      glass + F64(micrometers) / 1000.0 * excess,
-      edit found,
-    )
+    delay = F64(micrometers) / 1000.0 * excess
+    if index == meeting { return found.push((flown, glass + delay / 2.0)) }
+    walk(layout, next, meeting, flown + more_air, glass + delay, edit found)
   }
 }
 
