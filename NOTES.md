@@ -43,7 +43,7 @@
   beam ends on that mount's housing.
 - Glass adds its thickness times its group index less 1. Air's index is taken as 1.
 - A path runs from the source's front hole to the photon's first arrival at the center of the
-  meeting point, whose own glass isn't counted.
+  meeting point. At a splitter, that's through half of the cube's glass.
 - A photon's routes are numbered from the shortest, as if every slide stood at 0, and each lap of a
   loop is another route. `1+` means that there are longer ones. The choice of route isn't saved.
 - With several sources, the first is compared until `*` is pressed on another.

@@ -8,8 +8,8 @@ meeting point, with the delay in glass, and says how far a sliding mirror has to
        ┌─────────────────────────────────────────────────┐               A         B
     18 │ · · · · · · · · · · · · · · · · · · · · · · · · │ route         1         1
     17 │ · · · · · · · · · · · · · · · · · · · · · · · · │ air     725.000   650.000
-    16 │ · S1· · · · G1· · · · · · · · · · M1· · · · · · │ glass     5.263     0.000
-    15 │ · ░░A→━━→━━━│G━━━━━━━━━→━━━━━━━━━━◥ · · · · · · │ total   730.263   650.000
+    16 │ · S1· · · · G1· · · · · · · · · · M1· · · · · · │ glass     8.604     3.342
+    15 │ · ░░A→━━→━━━│G━━━━━━━━━→━━━━━━━━━━◥ · · · · · · │ total   733.604   653.342
     14 │ · ░░B→━━━━━━━→━━━━━━━━══◥ ══════· ┃ · · · · · · │
     13 │ · · · · · · M3◤ ━━←━━━══◢ ══════· ┃ · · · · · · │ A is 80.263 mm longer,
     12 │ · · · · · · · ↓ · · · T1· · · · · ┃ · · · · · · │ so 267.727 ps later.
@@ -65,9 +65,9 @@ A `!` on the border flags a beam that leaves the table, and `∞` one that close
 - **Routes.** The two that are compared start at the marked source's photons A and B, follow the
   traced beams, and end where they first arrive at the meeting point. A photon is only said not to
   arrive if no beams lead there. A route's length has all of its air, and a delay for each piece of
-  glass before the meeting point. The exact size of that delay is only tested, against the glass's
-  dispersion formula. That routes are numbered from the shortest, and that light on a housing
-  hasn't arrived, are tested against plain versions and examples.
+  glass, including half of the splitter that they meet in. The exact size of that delay is only
+  tested, against the glass's dispersion formula. That routes are numbered from the shortest, and
+  that light on a housing hasn't arrived, are tested against plain versions and examples.
 - **Matching.** Two routes are called matchable exactly when one slide can take their difference
   through zero between its stops. The advised position is between the stops, and no slide that
   could match has a move that's shorter by a micrometer or more. If none can match, the one that

@@ -82,8 +82,8 @@ test "w lists a route's legs, and then the beams with the flagged ones first" {
 test "w gives each photon's route under its own letter" {
   var desk = Desk(bench.hong_ou_mandel(bench.slide(75, 20)))
   screen = desk.press("\x1b[Z*w")
-  expect screen.contains("Photon A, route 1: 450.000 mm")
-  expect screen.contains("Photon B, route 1: 365.000 mm")
+  expect screen.contains("Photon A, route 1: 452.631 mm")
+  expect screen.contains("Photon B, route 1: 367.631 mm")
     and screen.contains("T1            215.000 mm")
 }
 

@@ -36,18 +36,18 @@ test "the panel says what's missing before there's anything to compare" {
 test "it gives both lengths and the slide's travel, and = moves the slide" {
   var desk = meeting_at_last(hong_ou_mandel(slide(75, 20)))
   expect desk.panel("")
-    == "S1 to BS1, in mm A B route 1 1 air 450.000 365.000 glass 0.000 0.000 "
-      + "total 450.000 365.000 A is 85.000 mm longer, so 283.529 ps later. MATCHABLE (press =) "
+    == "S1 to BS1, in mm A B route 1 1 air 450.000 365.000 glass 2.631 2.631 "
+      + "total 452.631 367.631 A is 85.000 mm longer, so 283.529 ps later. MATCHABLE (press =) "
       + "Slide T1 42.500 mm back, to 62.500 mm. ├─────●────────────○────┤ ! 2 beams off the table"
   expect desk.panel("=")
-    .contains("total 450.000 450.000 The paths are equal. MATCHED Leave T1 at 62.500 mm.")
+    .contains("total 452.631 452.631 The paths are equal. MATCHED Leave T1 at 62.500 mm.")
   expect desk.panel("u").contains("MATCHABLE")
 }
 
 test "it says which photon is late, and which way the slide has to go" {
   var desk = meeting_at_last(hong_ou_mandel(slide(75, 70)))
   expect desk.panel("").contains(
-    "total 450.000 465.000 B is 15.000 mm longer, so 50.035 ps later. MATCHABLE (press =) "
+    "total 452.631 467.631 B is 15.000 mm longer, so 50.035 ps later. MATCHABLE (press =) "
       + "Slide T1 7.500 mm forward, to 62.500 mm. ├──────────────────○─●──┤"
   )
 }
@@ -93,7 +93,7 @@ test "a slide that can't come far enough forward isn't called matchable" {
     mount("BS1", 6, 8, 6, bench.cube),
   ])
   expect desk.panel("=").contains(
-    "total 125.000 290.000 B is 165.000 mm longer, so 550.381 ps later. "
+    "total 127.631 292.631 B is 165.000 mm longer, so 550.381 ps later. "
       + "OUT OF RANGE T1 would have to go 82.500 mm forward: 62.500 mm past its stop."
   )
 }

@@ -9,7 +9,7 @@ part proofs/routes
 // One beam, and the way through the mount at its end. Lengths are in nanometers.
 pub data Leg { beam: Size, mount: Size, air: Int, glass: Int }
 
-// It ends at the center of the meeting point, whose own glass isn't counted.
+// It ends at the center of the meeting point, which is halfway through a splitter's glass.
 pub data Route { legs: List<Leg> }
 
 pub fn Route.air(self) -> Int { @legs.sum(leg => leg.air) }
@@ -106,11 +106,12 @@ fn leg(light: Light, index: Size, meeting: Size) -> Leg? {
   beam = light.beams[index]
   mount = try beam.flight.hit
   part = light.layout.mounts[mount].part
+  delay = lengths.glass_delay(part, beam.ray.color)
   Leg {
     beam: index,
     mount,
     air: lengths.between_holes(beam.ray.heading, beam.flight.steps) + lengths.air_inside(part),
-    glass: if mount == meeting { 0 } else { lengths.glass_delay(part, beam.ray.color) },
+    glass: if mount == meeting { delay / 2 } else { delay },
   }
 }
 
