@@ -184,3 +184,14 @@ test "an export never replaces the layout, and says so if it fails" with scenari
     expect saved_names() == ["M1"]
   })
 }
+
+const example: Str = embed "../examples/hong-ou-mandel.json"
+
+test "an export doesn't replace another table's layout" with scenarios {
+  on_machine(() => {
+    write_file("other.json", example)
+    process = start("lab.json --export other.json")
+    press(process, "me", "xported")
+    expect read_file("other.json") == example
+  })
+}
