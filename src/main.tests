@@ -5,6 +5,7 @@ import server/scenarios {
   DiskFault, HostProcess, becomes_true, power_loss, read_file, run_command, set_disk_fault,
   start_command, write_file,
 }
+import ./bench
 import ./plan { Plan }
 import ./typing { right }
 
@@ -193,5 +194,33 @@ test "an export doesn't replace another table's layout" with scenarios {
     process = start("lab.json --export other.json")
     press(process, "me", "xported")
     expect read_file("other.json") == example
+  })
+}
+
+// What may already be there under the export's name.
+type Occupant = earlier_export | layout | damaged_layout | notes(Text)
+
+test "an export replaces an earlier export or an empty file, and nothing else" (
+  seed: u8,
+  occupant: Occupant,
+) with scenarios {
+  plan = Plan(bench.random_table(seed))
+  contents = match occupant {
+    :earlier_export => export.to_csv(plan.layout)
+    :layout => plan.to_json()
+    :damaged_layout => copy plan.to_json().first_bytes(seed)
+    :notes(text) => copy text
+  }
+
+  on_machine(() => {
+    write_file("holes.csv", contents)
+    process = start()
+    if occupant is :earlier_export or contents.is_empty() {
+      press(process, "me", "Exported 1 mount to holes.csv.")
+      expect read_file("holes.csv")?.lines().size == 2
+    } else {
+      press(process, "me", "Not exported: holes.csv isn't an earlier export.")
+      expect read_file("holes.csv") == contents
+    }
   })
 }
