@@ -57,5 +57,5 @@
 - A file that's damaged or breaks a rule is refused, and left as it is.
 - If a save fails, or finds that something else has changed the file, the screen says NOT SAVED. If
   that's still so on leaving, the layout is printed, and the exit code is 1.
-- An export replaces an earlier one without asking, but never the layout's own file. `e` does
-  nothing while a mount is carried.
+- An export replaces an earlier one without asking, and knows it by its row of headings. It never
+  replaces any other file that has something in it. `e` does nothing while a mount is carried.

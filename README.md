@@ -80,8 +80,9 @@ A `!` on the border flags a beam that leaves the table, and `∞` one that close
 - **Nothing is stale.** After every edit, undo and redo, the beams and the comparison are those of
   the layout as it now is.
 - **Files.** Only saving and exporting write to the disk. An export is made from the layout whose
-  beams are shown, never while a mount is carried, and only after a check has found that it isn't
-  the layout's own file. A changed layout only counts as saved once a write has succeeded.
+  beams are shown, never while a mount is carried, and only after checks have found that it won't
+  replace the layout's own file or other work. Telling other work from an earlier export is only
+  tested. A changed layout only counts as saved once a write has succeeded.
 
 The proofs are about work that finishes without a panic. They don't rule one out, and only the
 tracing is proved to finish.

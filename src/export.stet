@@ -7,6 +7,9 @@ const headings: List<Text> = [
   "name", "kind", "column", "row", "x_mm", "y_mm", "facing_degrees", "screw_holes", "settings",
 ]
 
+// How every export begins.
+pub const first_row: Text = headings.join(",")
+
 // Millimeters are measured from hole 1,1.
 pub fn to_csv(layout: Layout) -> Text {
   var sheet = csv.Writer.for_people(',')

@@ -42,16 +42,25 @@ fn save(path: Path, edit state: State) {
   state.app.save_problem = none
 }
 
+// Whether there's a file that holds anything but an export, such as another table's layout.
+fn holds_other_work(path: Path) -> Bool {
+  stat = io.stat(path) else return false
+  if stat.kind is not :file or stat.size == 0 { return false }
+  start = io.open(path).read_exact(0, export.first_row.size) else return true
+  start != export.first_row.bytes
+}
+
 // While a mount is carried, the screen shows holes that the plan doesn't have yet.
 fn export_holes(options: Options, app: App) -> Notice {
   proved require app.held is none
 
-  // What's written is the layout that's drawn, and never over the layout's own file.
+  // What's written is the layout that's drawn, and never over the layout's own file or other work.
   claim never uses files except [files.read, io.save]
   claim before io.save(target, contents) {
     contents == export.to_csv(app.light.layout).bytes
       and last io.is_same_file(target, own) returned false
       and own == options.file.path()
+      and last holds_other_work(target) returned false
   }
 
   layout = app.plan.layout
@@ -61,6 +70,10 @@ fn export_holes(options: Options, app: App) -> Notice {
     if not io.exists(options.file.path()) { return :refused("Not exported: nothing is saved yet.") }
     if io.is_same_file(path, options.file.path()) {
       return :refused("Not exported: that would overwrite the layout.")
+    }
+
+    if holds_other_work(path) {
+      return :refused("Not exported: {path.display()} isn't an earlier export. Move it away first.")
     }
 
     io.save(path, export.to_csv(layout))
