@@ -172,3 +172,9 @@ test "the longest name is drawn whole" {
   layout = table_with([mount("Delay_arm-12", each(1, 12, 24), each(1, 18), 0, :block)])
   expect picture_of(layout, Hole { column: 5, row: 5 }, (54, 21)).contains("Delay_arm-12")
 }
+
+test "column 25 isn't numbered 2 at the edge of the screen" {
+  layout = Layout(TableSize { columns: 48, rows: 36 })
+  lines = picture_of(layout, Hole { column: 3, row: 18 }, (54, 21)).lines()
+  expect lines[0].words().list() == ["1", "3", "5", "10", "15", "20"]
+}
