@@ -178,3 +178,17 @@ test "column 25 isn't numbered 2 at the edge of the screen" {
   lines = picture_of(layout, Hole { column: 3, row: 18 }, (54, 21)).lines()
   expect lines[0].words().list() == ["1", "3", "5", "10", "15", "20"]
 }
+
+test "each number on the ruler is that of the column below it" (cursor: Hole, extra_width: u8) {
+  layout = Layout(TableSize { columns: 240, rows: 80 })
+  picture = picture_of(layout, cursor, (12 + Int(extra_width), 21))
+  [(cursor_x, _)] = places_of('+', picture) else panic("there's one cursor")
+  ruler = picture.lines()[0]
+  var x = 0
+  for number in ruler.split(' ') {
+    if not number.is_empty() { expect number == "{cursor.column + (x - cursor_x) / 2}" }
+    x += number.size + 1
+  }
+
+  expect ruler.words().has("{cursor.column}")
+}
