@@ -214,15 +214,13 @@ fn Picture.is_free(self, x: Int, y: Int, size: Int) -> Bool {
 
 fn draw_rulers(edit frame: Frame, camera: Camera, cursor: Hole) {
   for column in 1..=camera.size.columns {
-    x = camera.x_of(column)
+    (x, number) = (ruler_width + camera.x_of(column), "{column}")
     is_round = (column == 1 or column % 5 == 0) and (column - cursor.column).abs() > 1
-    if x >= 0 and (is_round or column == cursor.column) {
-      frame.put(
-        ruler_width + x,
-        0,
-        "{column}",
-        if is_round { glyphs.faint } else { Style { bold: true } },
-      )
+
+    // Part of a number would read as another.
+    is_whole = ruler_width <= x <= frame.columns - number.size
+    if is_whole and (is_round or column == cursor.column) {
+      frame.put(x, 0, number, if is_round { glyphs.faint } else { Style { bold: true } })
     }
   }
 
