@@ -224,3 +224,10 @@ test "an export replaces an earlier export or an empty file, and nothing else" (
     }
   })
 }
+
+test "the reason that a save or an export failed is shown, however long the file's name is"
+    with scenarios {
+  folder = "documents/quantum-optics/laboratory-course-2027/hong-ou-mandel/second-try"
+  (arguments, keys) = each(("{folder}/lab.json", "m"), ("lab.json --export {folder}/a.csv", "me"))
+  on_machine(() => press(start(arguments), keys, "no such file or folder"))
+}
