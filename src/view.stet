@@ -23,7 +23,7 @@ pub fn show(edit app: App) {
   status_line(app)
   hint_line(hints_here(app))
   if app.save_problem is some(problem) {
-    ui.label("NOT SAVED: {problem}", style: glyphs.flag)
+    ui.text("NOT SAVED: {problem}", style: glyphs.flag)
   } else {
     hint_line(if app.held is none { general_hints } else { [] })
   }
@@ -40,10 +40,11 @@ fn marks(app: App) -> Marks {
   }
 }
 
+// A notice wraps, since it may have a long file name in it.
 fn status_line(app: App) {
   match app.notice {
-    some(:done(text)) => ui.label(text, style: Style { color: :green, bold: true })
-    some(:refused(text)) => ui.label(text, style: Style { color: :red, bold: true })
+    some(:done(text)) => ui.text(text, style: Style { color: :green, bold: true })
+    some(:refused(text)) => ui.text(text, style: Style { color: :red, bold: true })
     none => ui.label(describe_cursor(app), style: Style { bold: true })
   }
 }
