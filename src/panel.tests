@@ -159,6 +159,13 @@ test "each photon's route is chosen by its own keys" {
   expect desk.panel("{down}{down}*").contains("S1 to D1, in mm A B route 1+ 1+")
 }
 
+test "undoing a mark doesn't carry the chosen routes over to the earlier meeting point" {
+  exit = [mount("BS3", 6, 8, 2, bench.cube), mount("D1", 6, 6, 4, :detector)]
+  var desk = meeting_at_last([mount("K1", 3, 9, 0, :block)] + ring_for_both()[..6] + exit)
+  expect desk.panel("{up}{up}*aab").starts_with("S1 to BS3, in mm A B route 3+ 2+")
+  expect desk.panel("u").starts_with("S1 to D1, in mm A B route 1+ 1+")
+}
+
 test "the first source is compared until another is marked" {
   var desk = meeting_at_last([
     bench.source(),
