@@ -1,0 +1,45 @@
+import random
+import ./bench
+
+// A crowded table with a second source, whose splitters have many routes between them.
+fn busy_app(seed: Int) -> App {
+  var layout = bench.random_table(seed)
+  for row in 2..=12 {
+    layout.add(bench.mount("S2", 2, row, 0, bench.pair)) catch _ { continue }
+  }
+
+  App(Plan(layout))
+}
+
+// The names of the source and the meeting point.
+fn App.compared_names(self) -> (Text, Text)? {
+  :paths(paths) = @comparison.value else return none
+  ("{@light.layout.mounts[paths.source].name}", "{@light.layout.mounts[paths.meeting].name}")
+}
+
+test "the chosen routes last just as long as the same two mounts are compared" {
+  var kept = 0, dropped = 0
+  for seed in 0..60 {
+    var app = busy_app(seed), rng = random.new(u32(seed))
+    for _ in 0..60 {
+      app.change_route(if rng.below(2) == 0 { :a } else { :b }, is_longer: true)
+      (names, numbers) = (app.compared_names(), app.route_numbers)
+      for _ in 0..rng.below(4) { app.jump(is_backward: rng.below(2) == 0) }
+      match rng.below(8) {
+        0 => app.undo()
+        1 => app.redo()
+        2 => app.remove()
+        3 => app.turn(is_clockwise: true)
+        else => app.mark()
+      }
+
+      is_same = app.compared_names() == names
+      expect app.route_numbers == if is_same { numbers } else { RouteNumbers {} }
+      if numbers != RouteNumbers {} {
+        if is_same { kept += 1 } else { dropped += 1 }
+      }
+    }
+  }
+
+  expect kept > 100 and dropped > 100
+}
