@@ -45,7 +45,9 @@
 - A path runs from the source's front hole to the photon's first arrival at the center of the
   meeting point. At a splitter, that's through half of the cube's glass.
 - A photon's routes are numbered from the shortest, as if every slide stood at 0, and each lap of a
-  loop is another route. `1+` means that there are longer ones. The choice of route isn't saved.
+  loop is another route. `1+` means that there are longer ones.
+- A route's number stays chosen until another source or meeting point is compared. While there are
+  fewer routes than that, the last is shown. The choice isn't saved.
 - With several sources, the first is compared until `*` is pressed on another.
 - Of several slides that could match, the one with the shortest move is advised. If none can, the
   one that falls least short is named. Of two that tie, it's the one that was placed first.

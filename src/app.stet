@@ -69,8 +69,14 @@ fn shown(plan: Plan, held: Held?) -> Plan {
   with_held(plan, held else return plan) catch _ { plan }
 }
 
-// Leaves the user's hands empty.
-fn App.commit(edit self, take changed: Plan, numbers: RouteNumbers) {
+// Leaves the user's hands empty. Another source or meeting point starts from the shortest routes.
+fn App.change_plan(edit self, take changed: Frozen<Plan>) {
+  is_same = @plan.value.compares_same_mounts(changed.value)
+  @switch_to(changed, none, if is_same { @route_numbers } else { RouteNumbers {} })
+}
+
+// Makes a change that can be undone.
+fn App.commit(edit self, take changed: Plan) {
   if changed == @plan.value {
     if @held is not none { @hold(none) }
     return
@@ -78,19 +84,19 @@ fn App.commit(edit self, take changed: Plan, numbers: RouteNumbers) {
 
   @past.push(@plan)
   @undone.clear()
-  @switch_to(Frozen.of(changed), none, numbers)
+  @change_plan(Frozen.of(changed))
 }
 
 pub fn App.undo(edit self) {
   earlier = @past.pop() else return @refuse("There's nothing to undo.")
   @undone.push(@plan)
-  @switch_to(earlier, none, @route_numbers)
+  @change_plan(earlier)
 }
 
 pub fn App.redo(edit self) {
   later = @undone.pop() else return @refuse("There's nothing to redo.")
   @past.push(@plan)
-  @switch_to(later, none, @route_numbers)
+  @change_plan(later)
 }
 
 pub fn App.move_cursor(edit self, heading: Heading, holes: Size) {
@@ -152,7 +158,7 @@ fn App.try_to_put_down(edit self, held: Held) -> Bool {
     return false
   }
 
-  @commit(changed, @route_numbers)
+  @commit(changed)
   true
 }
 
@@ -165,7 +171,7 @@ pub fn App.remove(edit self) {
   index = @plan.layout.find_at(@cursor) else return @refuse(no_mount)
   var changed = copy @plan.value
   changed.remove(index)
-  @commit(changed, @route_numbers)
+  @commit(changed)
 }
 
 // Returns false, and says why, if the mount wouldn't fit.
@@ -178,7 +184,9 @@ fn App.replace(edit self, index: Size, mount: Mount) -> Bool {
     @plan == old @plan
   }
 
-  claim @route_numbers == old @route_numbers
+  claim if (old @plan.value).compares_same_mounts(@plan.value) {
+    @route_numbers == old @route_numbers
+  }
 
   var changed = copy @plan.value
   changed.replace(index, mount) catch refusal {
@@ -186,7 +194,7 @@ fn App.replace(edit self, index: Size, mount: Mount) -> Bool {
     return false
   }
 
-  @commit(changed, @route_numbers)
+  @commit(changed)
   true
 }
 
@@ -244,7 +252,7 @@ pub fn App.mark(edit self) {
     return @refuse("Only a source, a splitter or a detector can be marked.")
   }
 
-  @commit(changed, RouteNumbers {})
+  @commit(changed)
 }
 
 pub type Photon = a | b

@@ -19,7 +19,7 @@ fn App.compared_names(self) -> (Text, Text)? {
 
 test "the chosen routes last just as long as the same two mounts are compared" {
   var kept = 0, dropped = 0
-  for seed in 0..60 {
+  for seed in 0..400 {
     var app = busy_app(seed), rng = random.new(u32(seed))
     for _ in 0..60 {
       app.change_route(if rng.below(2) == 0 { :a } else { :b }, is_longer: true)

@@ -159,6 +159,12 @@ test "each photon's route is chosen by its own keys" {
   expect desk.panel("{down}{down}*").contains("S1 to D1, in mm A B route 1+ 1+")
 }
 
+test "the chosen routes stay when the meeting point is renamed or moved" {
+  var desk = meeting_at_last([mount("K1", 3, 9, 0, :block)] + ring_for_both())
+  expect desk.panel("aabnEnd\r").starts_with("S1 to End, in mm A B route 3+ 2+")
+  expect desk.panel(" {down} ").starts_with("S1 to End, in mm A B route 3+ 2+ air 775.000")
+}
+
 test "undoing a mark doesn't carry the chosen routes over to the earlier meeting point" {
   exit = [mount("BS3", 6, 8, 2, bench.cube), mount("D1", 6, 6, 4, :detector)]
   var desk = meeting_at_last([mount("K1", 3, 9, 0, :block)] + ring_for_both()[..6] + exit)
