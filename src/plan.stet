@@ -19,7 +19,8 @@ pub type Plan {
 pub fn Plan.new(take layout: Layout) -> Plan { Plan { layout } }
 
 pub fn Plan.add(edit self, mount: Mount) {
-  claim if fails { self == old self }
+  claim succeeds == (old @layout).has_room(mount, none)
+  claim if fails { self == old self } else { @layout.mounts == old @layout.mounts + [mount] }
 
   @layout.add(mount)
 }
@@ -46,6 +47,9 @@ pub fn Plan.replace(edit self, index: Size, mount: Mount) {
 }
 
 pub fn Plan.remove(edit self, index: Size) {
+  require index < @layout.mounts.size
+  claim @layout.mounts == (old @layout.mounts).without(index)
+
   name = @layout.mounts[index].name
   @layout.remove(index)
   if @source == name { @source = none }
