@@ -231,3 +231,12 @@ test "the reason that a save or an export failed is shown, however long the file
   (arguments, keys) = each(("{folder}/lab.json", "m"), ("lab.json --export {folder}/a.csv", "me"))
   on_machine(() => press(start(arguments), keys, "no such file or folder"))
 }
+
+// Without a terminal it stops once it has traced and compared. A thorough run damages the file.
+test "a real layout is read, and opening it leaves it as it is" with scenarios {
+  on_machine(() => {
+    write_file("lab.json", example)
+    expect run_command("lab.json").stderr.contains("can't use the terminal")
+    expect read_file("lab.json") == example
+  })
+}
