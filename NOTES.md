@@ -1,14 +1,27 @@
 # Notes
 
 ## Open questions
+- Should it warn of a meeting splitter that's turned so that the two photons never leave it
+  together? "Reach a meeting point" is taken to mean any of its four faces. So the example, with BS1
+  turned by 90°, still says MATCHABLE and "No stray beams", though each detector sees one photon.
+- Should a large cube need more room when it's turned for diagonal beams? It always takes one 25 mm
+  square, but above 17.7 mm its corners then stick out, and two on neighboring holes would collide.
+  A cube of one inch is refused at any angle.
+- Should two slides be able to close a difference together? "Within the slide's range" is taken to
+  mean between the stops of one slide, counted from where it stands. So it says OUT OF RANGE until
+  she has moved the other by hand.
+- Should work that's NOT SAVED go to a second file? It's only printed on leaving, so closing the
+  terminal's window loses it.
+- Should it watch the file? A change from outside is only noticed at the next save. So a file that's
+  deleted or replaced stays that way, with no warning, if she leaves without another change.
+- Should the choice of routes be saved? A table that was matched on longer routes opens on the
+  shortest, and may then advise another move.
+- Should air delay each color differently? Its index is taken as 1, which leaves out about 24 µm a
+  meter between 405 and 810 nm.
 - The brief gives no hardware. The program assumes a metric table with holes 25 mm apart, and N-BK7
   for all glass. An inch table or another glass would need a setting.
 - "A sliding mirror" is taken to be a pair of mirrors on one stage, which sends the beam back one
   hole to the side. So 1 mm of travel adds 2 mm of path.
-- "Within the slide's range" is taken to mean between its two stops, counted from where it stands,
-  and by one slide alone. A difference that only two slides together could close isn't matchable.
-- "Reach a meeting point" is taken to mean any of a splitter's four faces. So paths can be matched
-  at a splitter that's turned so that the two photons never leave it together, with no warning.
 - Brightness and polarization aren't modeled, so a route counts however many splitters dim it.
 
 ## Rules that always hold
@@ -41,13 +54,13 @@
 - A mirror reflects only on its face. Glass, filters and splitter cubes take a beam only square on
   a face, a slide only straight from the front, and a detector within 45° of the front. Any other
   beam ends on that mount's housing.
-- Glass adds its thickness times its group index less 1. Air's index is taken as 1.
+- Glass adds its thickness times its group index less 1.
 - A path runs from the source's front hole to the photon's first arrival at the center of the
   meeting point. At a splitter, that's through half of the cube's glass.
 - A photon's routes are numbered from the shortest, as if every slide stood at 0, and each lap of a
   loop is another route. `1+` means that there are longer ones.
 - A route's number stays chosen until another source or meeting point is compared. While there are
-  fewer routes than that, the last is shown. The choice isn't saved.
+  fewer routes than that, the last is shown.
 - With several sources, the first is compared until `*` is pressed on another.
 - Of several slides that could match, the one with the shortest move is advised. If none can, the
   one that falls least short is named. Of two that tie, it's the one that was placed first.
@@ -60,4 +73,5 @@
 - If a save fails, or finds that something else has changed the file, the screen says NOT SAVED. If
   that's still so on leaving, the layout is printed, and the exit code is 1.
 - An export replaces an earlier one without asking, and knows it by its row of headings. It never
-  replaces any other file that has something in it. `e` does nothing while a mount is carried.
+  replaces any other file that has something in it. `e` does nothing while a mount is carried,
+  and is refused while the layout has no file.

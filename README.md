@@ -90,8 +90,8 @@ tracing is proved to finish.
 ## What's only tested
 - Everything between those results and the screen: the panel's words and numbers, such as which
   photon is late and which way the slide goes, and how beams, flags, names and rulers are drawn.
-- Which key does what, typing values, undo and redo, and the table that's shown while a mount is
-  carried.
+- Which key does what, typing values, undo and redo, how long a choice of routes lasts, and the
+  table that's shown while a mount is carried.
 - The export's rows. Their holes are compared with those that are drawn, on random tables.
 - That a saved layout reads back the same, and survives kills, power cuts, disk faults, a second
   window and an edit by hand.
