@@ -118,3 +118,10 @@ test "whatever is pressed, the screen shows the plan, and undo leads back to the
   desk.press("u".repeat(min(choices.size, 60)))
   expect desk.app.plan == start
 }
+
+test "two large cubes for diagonal beams can't stand on neighboring holes" {
+  var desk = Desk([])
+  desk.press("sr{right}sr")
+  expect desk.press("v25\r").contains("BS2 stays as it is: it would overlap BS1.")
+  expect desk.press("{left}v25\r").contains("BS1 stays as it is: it would overlap BS2.")
+}
