@@ -68,6 +68,12 @@ pub fn Area.covers(self, column: Int, row: Int) -> Bool {
   @left <= column <= @right and @front <= row <= @back
 }
 
+// The point is in nanometers, with each hole at 25 mm times its column and row.
+pub spec fn Area.has_point(self, x: Int, y: Int) -> Bool {
+  @left * 25_000_000 - 12_500_000 < x < @right * 25_000_000 + 12_500_000
+    and @front * 25_000_000 - 12_500_000 < y < @back * 25_000_000 + 12_500_000
+}
+
 pub fn Area.overlaps(self, other: Area) -> Bool {
   @left <= other.right and other.left <= @right and @front <= other.back and other.front <= @back
 }

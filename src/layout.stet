@@ -1,5 +1,5 @@
 // The mounts on a table. Only this module can change them, and it refuses any that wouldn't fit.
-import ./grid { Hole, TableSize }
+import ./grid { Area, Hole, TableSize }
 import ./mounts { Kind, Mount, Name }
 
 pub type Layout { pub readonly size: TableSize, pub readonly mounts: List<Mount> = [] }
@@ -22,6 +22,15 @@ pub proof fn no_hole_is_shared(layout: Layout, i: Size, j: Size, column: Int, ro
   claim if layout.mounts[i].screws().has((column, row)) {
     1 <= column <= layout.size.columns and 1 <= row <= layout.size.rows
   }
+}
+
+// The same for the mounts' real shapes: each point of one is over the table, and in no other.
+pub proof fn no_mounts_collide(layout: Layout, i: Size, x: Int, y: Int) {
+  require i < layout.mounts.size, layout.mounts[i].has_point(x, y)
+  claim Area { left: 1, right: layout.size.columns, front: 1, back: layout.size.rows }.has_point(
+    x, y,
+  )
+  claim every j, other in layout.mounts { j == i or not other.has_point(x, y) }
 }
 
 // The same table, except that its slides may stand at other positions.

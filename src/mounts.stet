@@ -135,6 +135,18 @@ pub fn Mount.screws(self) -> List<(Int, Int)> {
   [(left, front), (right, front), (left, back), (right, back)]
 }
 
+// Whether a point, given as for Area.has_point, is inside the mount's body. A cube that faces along
+// the grid has its corners on the grid's lines. Any other mount is taken to fill its whole area.
+pub spec fn Mount.has_point(self, x: Int, y: Int) -> Bool {
+  if @part is :splitter(cube) and @angle % 4 == 0 {
+    distance = (x - @hole.column * 25_000_000).abs() + (y - @hole.row * 25_000_000).abs()
+    side = cube.thickness.units * 1000
+    2 * distance * distance < side * side
+  } else {
+    @area().has_point(x, y)
+  }
+}
+
 // The same mount, except that a slide may stand at another position.
 pub spec fn is_alike(one: Mount, other: Mount) -> Bool {
   one.name == other.name
