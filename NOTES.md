@@ -4,9 +4,6 @@
 - Should it warn of a meeting splitter that's turned so that the two photons never leave it
   together? "Reach a meeting point" is taken to mean any of its four faces. So the example, with BS1
   turned by 90°, still says MATCHABLE and "No stray beams", though each detector sees one photon.
-- Should a large cube need more room when it's turned for diagonal beams? It always takes one 25 mm
-  square, but above 17.7 mm its corners then stick out, and two on neighboring holes would collide.
-  A cube of one inch is refused at any angle.
 - Should two slides be able to close a difference together? "Within the slide's range" is taken to
   mean between the stops of one slide, counted from where it stands. So it says OUT OF RANGE until
   she has moved the other by hand.
@@ -25,7 +22,8 @@
 - Brightness and polarization aren't modeled, so a route counts however many splitters dim it.
 
 ## Rules that always hold
-1. Mounts never overlap, share a screw hole or hang over the table's edge.
+1. Mounts never overlap, share a screw hole or hang over the table's edge, counting a cube's
+   corners.
 2. Every beam ends at a named object, a flagged loop or a flagged table edge, and none passes
    through a mount unnoticed.
 3. Two paths are called matchable only if their difference lies within the slide's range. If I move
@@ -41,6 +39,9 @@
 - A small mount takes the 25 mm square around its hole. A source takes 2 by 2 holes, and a slide 2
   across and enough in length for its travel. Those two have a screw in each corner, and are listed
   by their front left hole.
+- A cube of 17.678 mm or more that faces 0°, 90°, 180° or 270° also needs the four holes beside it
+  to be on the table, and under no other mount. Two such cubes may share a free hole. Beams cross
+  those holes, and the cube has one screw.
 - Mirrors turn by 22.5°, sources and slides by 90°, and the rest by 45°.
 - A new mount is turned to meet the beam that it's put on. If it doesn't fit, it stays in hand.
 - A name is a letter and up to 11 more ASCII letters, digits, - or _.

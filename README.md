@@ -55,9 +55,10 @@ A file that doesn't exist yet starts as an empty table, of 24 by 18 holes unless
 A `!` on the border flags a beam that leaves the table, and `∞` one that closes a loop.
 
 ## What's proved
-- **Mounts.** No two overlap, or share a screw hole or a name, and none hangs over the edge. That
-  holds for a layout from a hand-edited file too. A mount with room and a free name is always
-  accepted. How large each mount is, and so which holes it takes, is only tested.
+- **Mounts.** No two overlap, or share a screw hole or a name, and none hangs over the edge,
+  counting the corners of a cube that's turned for diagonal beams. That holds for a layout from a
+  hand-edited file too. A mount with room and a free name is always accepted. Which holes each mount
+  takes is only tested, and so is that a cube asks for no more of them than it needs.
 - **Beams.** Following them always finishes. Both photons of every source are traced, and so is all
   the light that a mount sends on. Each beam runs straight over the table to the first mount in its
   way, or else to the edge. In every loop, some beam is marked as closing it. What each kind of

@@ -3,11 +3,15 @@ import random
 import ./beams { Beam }
 import ./grid { Angle, Column, Hole, Row, TableSize }
 import ./layout { Layout }
-import ./mounts { Color, Filter, Glass, Mm, Mount, Name, Part, Position, Slide, Source, Travel }
+import ./mounts {
+  Color, Filter, Glass, Mm, Mount, Name, Part, Position, Slide, Source, Thickness, Travel,
+}
 import ./optics
 
 pub const pair = Part.source(Source { a: :infrared, b: :infrared })
 pub const cube = Part.splitter(Glass { thickness: 10 })
+
+pub fn cube_of(thickness: Thickness) -> Part { :splitter(Glass { thickness }) }
 
 pub fn slide(travel: Travel, position: Position) -> Part { :slide(Slide { travel, position }) }
 

@@ -78,6 +78,11 @@ pub fn Area.overlaps(self, other: Area) -> Bool {
   @left <= other.right and other.left <= @right and @front <= other.back and other.front <= @back
 }
 
+// With this many more holes on each side, to the left and right and to the front and back.
+pub fn Area.grown(self, across: Int, up: Int) -> Area {
+  Area { left: @left - across, right: @right + across, front: @front - up, back: @back + up }
+}
+
 pub fn TableSize.holds(self, area: Area) -> Bool {
   1 <= area.left and area.right <= @columns and 1 <= area.front and area.back <= @rows
 }

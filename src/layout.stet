@@ -3,13 +3,18 @@ import ./grid { Area, Hole, TableSize }
 import ./mounts { Kind, Mount, Name }
 
 pub type Layout { pub readonly size: TableSize, pub readonly mounts: List<Mount> = [] }
-  claim every mount in @mounts { @size.holds(mount.area()) }
+  claim every mount in @mounts { @size.holds(mount.bounds()) }
   claim every i in 0..@mounts.size, j in 0..@mounts.size {
     if i != j { can_coexist(@mounts[i], @mounts[j]) }
   }
 
 spec fn can_coexist(one: Mount, other: Mount) -> Bool {
-  not one.area().overlaps(other.area()) and one.name != other.name
+  not overlap(one, other) and one.name != other.name
+}
+
+// Two cubes' corners may be over the same free hole, since neither gets as far as its center.
+fn overlap(one: Mount, other: Mount) -> Bool {
+  one.reaches_over(other.area()) or other.reaches_over(one.area())
 }
 
 // What the claims on Layout mean at the table, said without the test for overlap.
@@ -25,12 +30,15 @@ pub proof fn no_hole_is_shared(layout: Layout, i: Size, j: Size, column: Int, ro
 }
 
 // The same for the mounts' real shapes: each point of one is over the table, and in no other.
-pub proof fn no_mounts_collide(layout: Layout, i: Size, x: Int, y: Int) {
-  require i < layout.mounts.size, layout.mounts[i].has_point(x, y)
+pub proof fn no_mounts_collide(layout: Layout, i: Size, j: Size, x: Int, y: Int) {
+  require i < layout.mounts.size, j < layout.mounts.size, layout.mounts[i].has_point(x, y)
   claim Area { left: 1, right: layout.size.columns, front: 1, back: layout.size.rows }.has_point(
     x, y,
   )
-  claim every j, other in layout.mounts { j == i or not other.has_point(x, y) }
+  claim j == i or not layout.mounts[j].has_point(x, y)
+
+  mounts.only_corners_stick_out(layout.mounts[i], x, y)
+  mounts.only_corners_stick_out(layout.mounts[j], x, y)
 }
 
 // The same table, except that its slides may stand at other positions.
@@ -63,18 +71,20 @@ pub fn Layout.new(size: TableSize) -> Layout { Layout { size } }
 
 // Whether `mount` could join the table, once the one at `replacing` was taken off.
 pub spec fn Layout.has_room(self, mount: Mount, replacing: Size?) -> Bool {
-  @size.holds(mount.area())
+  @size.holds(mount.bounds())
     and every i in 0..@mounts.size { replacing == i or can_coexist(mount, @mounts[i]) }
 }
 
 pub fn Layout.refusal(self, mount: Mount, replacing: Size?) -> Refusal? {
   claim (result is none) == @has_room(mount, replacing)
 
-  area = mount.area()
-  if not @size.holds(area) { return :off_table }
+  if not @size.holds(mount.bounds()) { return :off_table }
+
+  // Most mounts are far away, which is quicker to test.
+  nearby = mount.area().grown(1, 1)
   for index, other in @mounts {
     if replacing == index { continue }
-    if area.overlaps(other.area()) { return :overlaps(other.name) }
+    if nearby.overlaps(other.area()) and overlap(mount, other) { return :overlaps(other.name) }
     if mount.name == other.name { return :name_taken(other.name) }
   }
 

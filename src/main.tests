@@ -133,13 +133,21 @@ test "a second window doesn't overwrite the first, and hands back its own layout
   })
 }
 
+fn expect_refusal(contents: Str, reason: Str) {
+  write_file("lab.json", contents)
+  result = run_command("lab.json")
+  expect result.exit_code == 1 and result.stderr.contains("that isn't a valid layout: {reason}")
+  expect read_file("lab.json") == contents
+}
+
 test "a damaged file is refused, and left as it is" with scenarios {
-  on_machine(() => {
-    write_file("lab.json", "\{")
-    result = run_command("lab.json")
-    expect result.exit_code == 1 and result.stderr.contains("that isn't a valid layout")
-    expect read_file("lab.json") == "\{"
-  })
+  on_machine(() => expect_refusal("\{", ""))
+}
+
+test "a file with two cubes that collide is refused, and left as it is" with scenarios {
+  cubes = [bench.mount("BS1", 3, 9, 8, bench.cube), bench.mount("BS2", 4, 9, 8, bench.cube)]
+  contents = Plan(bench.table_with(cubes)).to_json().replace("10.000", "25")
+  on_machine(() => expect_refusal(contents, "BS2 can't be placed: it would overlap BS1"))
 }
 
 test "it says so if there's no terminal, or the table's size is out of range" with scenarios {

@@ -5,7 +5,7 @@ import ./grid { Angle, Area, Heading, Hole }
 // Millimeters, to the micrometer.
 pub type Mm = Decimal(3)
 
-// Glass has to fit in the square around its hole.
+// Glass is at most as thick as the square around its hole.
 pub type Thickness = Mm where 0 < it <= 25
 
 // The longest stages in common use travel 600 mm.
@@ -111,6 +111,7 @@ pub fn Mount.turned(self, is_clockwise: Bool) -> Mount {
   Mount { ..self, angle: (@angle + if is_clockwise { -step } else { step }).floor_mod(16) }
 }
 
+// The holes that it stands on. Light that comes over one of them meets it.
 pub fn Mount.area(self) -> Area {
   claim result.covers(@hole.column, @hole.row)
 
@@ -123,6 +124,26 @@ pub fn Mount.area(self) -> Area {
     2 => Area { left: column, right: column + rear, front: row, back: row + side }
     else => Area { left: column - side, right: column, front: row, back: row + rear }
   }
+}
+
+// The smallest cube whose diagonal is longer than the 25 mm between holes.
+const large_cube: Mm = 17.678
+
+// A large cube that's turned for diagonal beams has its corners over the four holes beside it.
+fn Mount.has_corners_out(self) -> Bool {
+  @part is :splitter(cube) and cube.thickness >= large_cube and @angle % 4 == 0
+}
+
+// The rectangle that has to be on the table.
+pub fn Mount.bounds(self) -> Area {
+  if @has_corners_out() { @area().grown(1, 1) } else { @area() }
+}
+
+// Whether any of it, counting a cube's corners, is over one of these holes.
+pub fn Mount.reaches_over(self, holes: Area) -> Bool {
+  area = @area()
+  if not @has_corners_out() { return area.overlaps(holes) }
+  area.grown(1, 0).overlaps(holes) or area.grown(0, 1).overlaps(holes)
 }
 
 // The column and row of each screw. A large mount has one in each corner.
@@ -139,11 +160,22 @@ pub fn Mount.screws(self) -> List<(Int, Int)> {
 // the grid has its corners on the grid's lines. Any other mount is taken to fill its whole area.
 pub spec fn Mount.has_point(self, x: Int, y: Int) -> Bool {
   if @part is :splitter(cube) and @angle % 4 == 0 {
-    distance = (x - @hole.column * 25_000_000).abs() + (y - @hole.row * 25_000_000).abs()
-    side = cube.thickness.units * 1000
+    (distance, side) = (@distance_along_grid(x, y), cube.thickness.units * 1000)
     2 * distance * distance < side * side
   } else {
     @area().has_point(x, y)
+  }
+}
+
+spec fn Mount.distance_along_grid(self, x: Int, y: Int) -> Int {
+  (x - @hole.column * 25_000_000).abs() + (y - @hole.row * 25_000_000).abs()
+}
+
+// A body only leaves its area at a large cube's corners, which stop short of the next hole's
+// center.
+pub proof fn only_corners_stick_out(mount: Mount, x: Int, y: Int) {
+  claim if mount.has_point(x, y) and not mount.area().has_point(x, y) {
+    mount.has_corners_out() and mount.distance_along_grid(x, y) < 25_000_000
   }
 }
 

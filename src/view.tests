@@ -1,5 +1,5 @@
 import extra/tui
-import ./bench { mount }
+import ./bench { cube_of, mount }
 import ./grid { Hole }
 import ./typing { Desk, down, left, right, up }
 
@@ -124,4 +124,30 @@ test "two large cubes for diagonal beams can't stand on neighboring holes" {
   desk.press("sr{right}sr")
   expect desk.press("v25\r").contains("BS2 stays as it is: it would overlap BS1.")
   expect desk.press("{left}v25\r").contains("BS1 stays as it is: it would overlap BS2.")
+}
+
+test "the holes beside a large cube take no mount, but two such cubes may share one" {
+  var desk = Desk([mount("BS1", 3, 9, 8, cube_of(25))])
+  expect desk.press("{right}m").contains("It doesn't fit here: it would overlap BS1.")
+  expect desk.app.held is not none and desk.press("{up} ").contains("M1: mirror on hole 4,10")
+  expect desk.press("{left}{down}{down}{down}srv25\r")
+    .contains("BS2: splitter on hole 3,7, facing 180°, 25 mm cube")
+}
+
+test "a cube isn't enlarged or turned so that its corner is in a neighbor, or past the edge" {
+  var desk = Desk([mount("M1", 4, 9, 0, :mirror), mount("BS1", 3, 9, 8, cube_of(12.7))])
+  expect desk.press("v17.677\r").contains("facing 180°, 17.677 mm cube")
+  expect desk.press("v17.678\r").contains("BS1 stays as it is: it would overlap M1.")
+  expect desk.press("Rv25\r").contains("facing 135°, 25 mm cube")
+  expect desk.press("r").contains("BS1 stays as it is: it would overlap M1.")
+
+  desk = Desk([])
+  expect desk.press("{left}{left}sv25\r").contains("on hole 1,9, facing 135°, 25 mm cube")
+  expect desk.press("r").contains("BS1 stays as it is: it would hang over the table's edge.")
+}
+
+test "a beam crosses a hole beside a large cube, and the cube has one screw" {
+  var desk = Desk([bench.source(), mount("BS1", 6, 11, 8, cube_of(25))])
+  expect desk.app.light.describe(0) == "810 nm from 3,10 → LEAVES THE TABLE at 24,10"
+  expect desk.app.plan.layout.mounts[1].screws() == [(6, 11)]
 }
