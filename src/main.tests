@@ -196,6 +196,42 @@ test "an export never replaces the layout, and says so if it fails" with scenari
 
 const example: Str = embed "../examples/hong-ou-mandel.json"
 
+// Opens the example, thins G1 in an editor, and matches the paths. Returns what the editor left.
+fn start_with_unsaved_match() -> (HostProcess, Text) {
+  write_file("lab.json", example)
+  process = start()
+  by_hand = example.replace(`"thickness": 10`, `"thickness": 5`)
+  write_file("lab.json", by_hand)
+  press(process, "=", "NOT SAVED")
+  (process, by_hand)
+}
+
+test "work that can't be saved is left beside the file, after q or a hangup" with scenarios {
+  on_machine(() => {
+    (first, by_hand) = start_with_unsaved_match()
+    first.type_text("q")
+    expect first.wait_for_exit(10s) == 1 and read_file("lab.json") == by_hand
+    copied = read_file("lab.json.unsaved")
+    expect copied is not none and not first.terminal_output().contains(`"mounts"`)
+    expect first.stderr()
+      == "optical-table: the layout is in lab.json.unsaved, since it can't be saved: "
+        + "something else has changed the file\n"
+
+    (second, _) = start_with_unsaved_match()
+    press(second, "m", "M6: mirror")
+    second.signal(:hup)
+    expect second.wait_for_exit(10s) == 129 and read_file("lab.json") == by_hand
+    expect read_file("lab.json.unsaved") == copied and read_file("lab.json.unsaved-2") != copied
+
+    for name in ["lab.json.unsaved", "lab.json.unsaved-2"] {
+      again = start(name)
+      press(again, "\t\t", "G1: glass on hole 7,15, facing 180°, 10 mm thick")
+      press(again, "\t\t\t", "T1: slide on hole 12,13, facing 180°, at 65.131 of 100 mm")
+      press(again, "q", "")
+    }
+  })
+}
+
 test "an export doesn't replace another table's layout" with scenarios {
   on_machine(() => {
     write_file("other.json", example)
