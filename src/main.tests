@@ -232,6 +232,92 @@ test "work that can't be saved is left beside the file, after q or a hangup" wit
   })
 }
 
+// Leaves in one of the ways that there are, and returns the exit code if all is saved, and if not.
+fn leave(process: HostProcess) -> (Int, Int) {
+  match each(0..7) {
+    0 => {
+      process.type_text("q")
+      (0, 1)
+    }
+    1 => {
+      process.type_text("\x03")
+      (130, 1)
+    }
+    2 => {
+      process.close_input()
+      (130, 1)
+    }
+    3 => {
+      process.signal(:hup)
+      (129, 129)
+    }
+    4 => {
+      process.signal(:int)
+      (130, 130)
+    }
+    5 => {
+      process.signal(:quit)
+      (131, 131)
+    }
+    else => {
+      process.signal(:term)
+      (143, 143)
+    }
+  }
+}
+
+const copy_names: List<Text> = [
+  "lab.json.unsaved", "lab.json.unsaved-2", "lab.json.unsaved-3", "lab.json.unsaved-4",
+]
+
+// Every file on the machine but the hidden ones, by its name.
+fn all_files() -> Map<Text, List<u8>> {
+  files = scenarios.main_host().edit_disk(disk => copy disk.files)
+  Map.of_pairs(files.filter_map((path, bytes) => if path.starts_with(".") {
+    none
+  } else {
+    (path, bytes)
+  }))
+}
+
+// What stands in the way of a save.
+type Trouble = nothing | edited | forbidden | disk_full
+
+test "however she leaves, her work is saved, or in a copy that replaced nothing, or else printed"
+    with scenarios {
+  (trouble, taken) = (each(Trouble.all), each(0..8))
+  on_machine(() => {
+    write_file("lab.json", Plan(bench.table_with([])).to_json())
+    for bit, name in copy_names[..3] {
+      if ((taken >> bit) & 1) == 1 { write_file(name, "x".repeat(bit)) }
+    }
+
+    process = start()
+    if trouble is :edited { write_file("lab.json", example) }
+    var expected = all_files()
+    if trouble is :forbidden {
+      scenarios.main_host().edit_disk(disk => disk.denied = ["lab.json"])
+    }
+
+    if trouble is :disk_full { set_disk_fault(:full) }
+    press(process, "m", "M1: mirror")
+    (if_saved, if_not) = leave(process)
+    expect process.wait_for_exit(10s) == if trouble is :nothing { if_saved } else { if_not }
+
+    work = Plan(bench.table_with([bench.mount("M1", 3, 9, 6, :mirror)])).to_json()
+    free = copy_names.first_where(name => not expected.has(name)) else panic("the last is free")
+    match trouble {
+      :nothing => expected["lab.json"] = copy work.bytes
+      :edited | :forbidden => expected[free] = copy work.bytes
+      :disk_full => {}
+    }
+
+    expect all_files() == expected
+    expect process.stderr().contains("is in {free},") == (trouble is :edited | :forbidden)
+    expect process.terminal_output().replace("\r", "").contains(work) == (trouble is :disk_full)
+  })
+}
+
 test "an export doesn't replace another table's layout" with scenarios {
   on_machine(() => {
     write_file("other.json", example)
