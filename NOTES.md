@@ -7,8 +7,6 @@
 - Should two slides be able to close a difference together? "Within the slide's range" is taken to
   mean between the stops of one slide, counted from where it stands. So it says OUT OF RANGE until
   she has moved the other by hand.
-- Should work that's NOT SAVED go to a second file? It's only printed on leaving, so closing the
-  terminal's window loses it.
 - Should it watch the file? A change from outside is only noticed at the next save. So a file that's
   deleted or replaced stays that way, with no warning, if she leaves without another change.
 - Should the choice of routes be saved? A table that was matched on longer routes opens on the
@@ -31,6 +29,8 @@
 4. A path's length counts all of its air, and the extra delay of all of its glass.
 5. The export gives the holes that I see on the screen.
 6. My saved layout is never lost: not by a refused edit, a crash, an export or a second window.
+7. When I leave, any work that couldn't be saved is in a copy that replaced nothing, or else is
+   printed.
 
 ## Other rules
 ### The table
@@ -71,8 +71,11 @@
 - A change is saved within a quarter of a second, and again on leaving. A new file is only made once
   something is placed.
 - A file that's damaged or breaks a rule is refused, and left as it is.
-- If a save fails, or finds that something else has changed the file, the screen says NOT SAVED. If
-  that's still so on leaving, the layout is printed, and the exit code is 1.
+- If a save fails, or finds that something else has changed the file, the screen says NOT SAVED.
+- If the last save fails on leaving, by a key or a signal, the layout is written beside FILE as
+  FILE.unsaved, or the first free one of FILE.unsaved-2, -3 and so on. Standard error names it, and
+  says why the save failed. The layout is only printed if that fails too. Either way the exit code
+  is 1, unless a signal ended the program.
 - An export replaces an earlier one without asking, and knows it by its row of headings. It never
   replaces any other file that has something in it. `e` does nothing while a mount is carried,
   and is refused while the layout has no file.

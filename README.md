@@ -34,7 +34,9 @@ It needs a terminal of about 80 by 24 or more, and draws the table larger if the
     tmp/main tmp/lab.json
 
 That gives the screen above. Press `=` to move the slide, `e` to export the hole positions to
-holes.csv, and `q` to quit. Changes are saved in the file as you make them.
+holes.csv, and `q` to quit. Changes are saved in the file as you make them. If the screen still says
+NOT SAVED when you leave or close the terminal, your work goes to tmp/lab.json.unsaved (or
+.unsaved-2, and so on), which opens like any layout.
 
 A file that doesn't exist yet starts as an empty table, of 24 by 18 holes unless you say otherwise:
 
@@ -83,7 +85,9 @@ A `!` on the border flags a beam that leaves the table, and `∞` one that close
 - **Files.** Only saving and exporting write to the disk. An export is made from the layout whose
   beams are shown, never while a mount is carried, and only after checks have found that it won't
   replace the layout's own file or other work. Telling other work from an earlier export is only
-  tested. A changed layout only counts as saved once a write has succeeded.
+  tested. A changed layout only counts as saved once a write has succeeded. If the last save fails,
+  the layout is written to a copy that replaces nothing, or else printed. That every way of leaving
+  gets as far as that save is only tested, and so is the copy's name.
 
 The proofs are about work that finishes without a panic. They don't rule one out, and only the
 tracing is proved to finish.

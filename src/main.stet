@@ -4,6 +4,7 @@
 import cli
 import io
 import screen_io { ScreenIo }
+import sockets
 import system
 import terminal
 import extra/term_ui as ui
@@ -28,7 +29,7 @@ const time_to_stop = 5s
 
 const save_interval = 250ms
 
-claim never uses files except [files.read, storage.PlanFile.save, export_holes]
+claim never uses files except [files.read, storage.PlanFile.save, storage.save_copy, export_holes]
 
 type State { app: App, file: PlanFile }
 
@@ -116,6 +117,28 @@ fn complain(message: Str) -> u8 {
   io.report(1, "optical-table: {system.unquoted_line(message)}")
 }
 
+// Returns false if the work had to go somewhere other than its own file.
+fn save_on_leaving(path: Path, edit state: State) -> Bool {
+  claim result == state.file.holds(state.app.plan.value)
+  claim result
+    or (any storage.save_copy(_, copied) returned _ { copied == state.app.plan.value })
+    or any Console.print(text) returned _ { text == state.app.plan.value.to_json().trim_end() }
+
+  save(path, edit state)
+  problem = state.app.save_problem else return true
+  name = storage.save_copy(path, state.app.plan.value) catch e {
+    Console.print(state.app.plan.value.to_json().trim_end())
+    _ = complain("the layout is printed above, since it can't be saved: {problem}")
+    _ = complain("a copy can't be saved either: {e.reason}")
+    return false
+  }
+
+  _ = complain(
+    "the layout is in {name.display().trim_prefix("./")}, since it can't be saved: {problem}"
+  )
+  false
+}
+
 fn main() -> u8 {
   options = cli.read<Options>("optical-table") catch e { return cli.report(e) }
   new_size = TableSize { columns: options.columns, rows: options.rows }
@@ -133,11 +156,12 @@ fn main() -> u8 {
     io.report(1, "optical-table: can't use the terminal: {e}")
   }
 
-  // The work is kept however the screen ended.
-  state.file.save(options.file.path(), state.app.plan) catch problem {
-    Console.print(state.app.plan.value.to_json().trim_end())
-    return complain("the layout is printed above, since it can't be saved: {problem.reason}")
-  }
-
-  exit_code
+  // The work is kept however the screen ended, even if a signal comes meanwhile.
+  (is_saved, received) = sockets.until_signal(
+    [:hup, :int, :quit, :term],
+    time_to_stop,
+    () => as_cleanup(() => save_on_leaving(options.file.path(), edit state)),
+  )
+  if received is some(signal) { Signals.exit_with_signal(signal) }
+  if is_saved { exit_code } else { 1 }
 }

@@ -128,8 +128,8 @@ test "a second window doesn't overwrite the first, and hands back its own layout
     first.type_text("q")
     second.type_text("q")
     expect loser.wait_for_exit(10s) == 1 and saved_names() == [winner]
-    expect loser.terminal_output()
-      .contains(if winner == "M1" { `"name": "D1"` } else { `"name": "M1"` })
+    expect names_in(read_file("lab.json.unsaved") else panic("there's no copy"))
+      == if winner == "M1" { ["D1"] } else { ["M1"] }
   })
 }
 
@@ -315,6 +315,30 @@ test "however she leaves, her work is saved, or in a copy that replaced nothing,
     expect all_files() == expected
     expect process.stderr().contains("is in {free},") == (trouble is :edited | :forbidden)
     expect process.terminal_output().replace("\r", "").contains(work) == (trouble is :disk_full)
+  })
+}
+
+test "two windows that close at once each leave a copy of their own" with scenarios {
+  on_machine(() => {
+    (first, second) = (start(), start())
+    write_file("lab.json", example)
+    press(first, "m", "NOT SAVED")
+    press(second, "d", "NOT SAVED")
+    for process in [first, second] { process.signal(:hup) }
+    for process in [first, second] { expect process.wait_for_exit(10s) == 129 }
+    copies = copy_names.filter_map(name => read_file(name))
+    expect copies.flat_map(text => names_in(text)).sorted() == ["D1", "M1"]
+  })
+}
+
+test "a signal that comes during the last save doesn't cut it short" with scenarios {
+  on_machine(() => {
+    (process, _) = start_with_unsaved_match()
+    set_disk_fault(:slow(500ms))
+    process.type_text("q")
+    _ = tasks.sleep(100ms)
+    process.signal(:hup)
+    expect process.wait_for_exit(10s) == 129 and read_file("lab.json.unsaved") is not none
   })
 }
 

@@ -56,3 +56,26 @@ pub fn PlanFile.save(edit self, path: Path, plan: Frozen<Plan>) {
   @saved = plan
   @own_contents = [contents]
 }
+
+// Writes the plan beside `path`, under the first name that's free, and returns that name.
+pub fn save_copy(path: Path, plan: Plan) -> Path {
+  claim never uses files except [io.save_new]
+  claim if succeeds {
+    last io.save_new(name, contents, _) returned _
+      and identical(name, result)
+      and contents == plan.to_json().bytes
+  }
+
+  contents = plan.to_json()
+  var number = 1
+  loop {
+    name: Path = if number == 1 { "{path}.unsaved" } else { "{path}.unsaved-{number}" }
+    io.save_new(name, contents, wait: 2s) catch e {
+      if e.reason is not :exists { fail FileProblem { reason: "{e.unquoted()}" } }
+      number += 1
+      continue
+    }
+
+    return name
+  }
+}

@@ -39,6 +39,18 @@ test "a file that something else has put back to an earlier version is left alon
   expect open("lab.json", size).0 == version(1).value
 }
 
+test "a copy that's said to be saved is whole and lasts, and replaces no earlier one" {
+  io.save("lab.json.unsaved", "earlier")
+  var name: Path? = none
+  simulate(() => {
+    name = save_copy("lab.json", version(2).value) catch _ { return }
+  })
+
+  Disk.restart(Sim.below(9))
+  expect io.read_text("lab.json.unsaved") == "earlier"
+  if name is some(path) { expect open(path, size).0 == version(2).value }
+}
+
 test "a file that can't be read isn't taken for a new one" {
   io.make_folders("lab.json")
   expect open("lab.json", size) fails FileProblem { .. }
