@@ -1,23 +1,7 @@
 # Notes
 
 ## Open questions
-- Should it warn of a meeting splitter that's turned so that the two photons never leave it
-  together? "Reach a meeting point" is taken to mean any of its four faces. So the example, with BS1
-  turned by 90°, still says MATCHABLE and "No stray beams", though each detector sees one photon.
-- Should two slides be able to close a difference together? "Within the slide's range" is taken to
-  mean between the stops of one slide, counted from where it stands. So it says OUT OF RANGE until
-  she has moved the other by hand.
-- Should it watch the file? A change from outside is only noticed at the next save. So a file that's
-  deleted or replaced stays that way, with no warning, if she leaves without another change.
-- Should the choice of routes be saved? A table that was matched on longer routes opens on the
-  shortest, and may then advise another move.
-- Should air delay each color differently? Its index is taken as 1, which leaves out about 24 µm a
-  meter between 405 and 810 nm.
-- The brief gives no hardware. The program assumes a metric table with holes 25 mm apart, and N-BK7
-  for all glass. An inch table or another glass would need a setting.
-- "A sliding mirror" is taken to be a pair of mirrors on one stage, which sends the beam back one
-  hole to the side. So 1 mm of travel adds 2 mm of path.
-- Brightness and polarization aren't modeled, so a route counts however many splitters dim it.
+None.
 
 ## Rules that always hold
 1. Mounts never overlap, share a screw hole or hang over the table's edge, counting a cube's
@@ -31,6 +15,7 @@
 6. My saved layout is never lost: not by a refused edit, a crash, an export or a second window.
 7. When I leave, any work that couldn't be saved is in a copy that replaced nothing, or else is
    printed.
+8. At a meeting splitter, I'm warned exactly when the two compared routes have no way out in common.
 
 ## Other rules
 ### The table
@@ -60,8 +45,14 @@
   meeting point. At a splitter, that's through half of the cube's glass.
 - A photon's routes are numbered from the shortest, as if every slide stood at 0, and each lap of a
   loop is another route. `1+` means that there are longer ones.
+- Routes are numbered up to 99. `a` and `b` stop there, and say so.
 - A route's number stays chosen until another source or meeting point is compared. While there are
-  fewer routes than that, the last is shown.
+  fewer routes than that, the last is shown. Choosing one is no step for undo.
+- If the compared routes enter the meeting splitter by faces that share no way out, the panel warns
+  under the verdict: that they enter head on, or for neighboring faces, to turn it by 90°. The
+  verdict and `=` are the same either way. There's no warning at a detector, or if a photon doesn't
+  arrive.
+- The warning, any verdict and both kinds of flag fit together at 80 by 24.
 - With several sources, the first is compared until `*` is pressed on another.
 - Of several slides that could match, the one with the shortest move is advised. If none can, the
   one that falls least short is named. Of two that tie, it's the one that was placed first.
@@ -70,7 +61,9 @@
 ### Files
 - A change is saved within a quarter of a second, and again on leaving. A new file is only made once
   something is placed.
-- A file that's damaged or breaks a rule is refused, and left as it is.
+- Both route numbers are saved, like any other change. A file without them opens on route 1.
+- A file that's damaged or breaks a rule is refused, and left as it is. That includes a route number
+  outside 1 to 99, and an older file whose cubes have too little room.
 - If a save fails, or finds that something else has changed the file, the screen says NOT SAVED.
 - If the last save fails on leaving, by a key or a signal, the layout is written beside FILE as
   FILE.unsaved, or the first free one of FILE.unsaved-2, -3 and so on. Standard error names it, and

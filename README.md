@@ -56,6 +56,14 @@ A file that doesn't exist yet starts as an empty table, of 24 by 18 holes unless
 
 A `!` on the border flags a beam that leaves the table, and `∞` one that closes a loop.
 
+## Limits
+- Only one slide closes a difference. A slide is two mirrors on one stage, so 1 mm of travel adds
+  2 mm of path.
+- The file isn't watched between saves. A change from outside is only noticed at the next one.
+- Air's index is 1 for every color.
+- Holes are 25 mm apart, all glass is N-BK7, and a cube is 25 mm at most.
+- Brightness and polarization aren't modeled.
+
 ## What's proved
 - **Mounts.** No two overlap, or share a screw hole or a name, and none hangs over the edge,
   counting the corners of a cube that's turned for diagonal beams. That holds for a layout from a
