@@ -55,6 +55,7 @@ A file that doesn't exist yet starts as an empty table, of 24 by 18 holes unless
 | `u` `U`, `?` | undo and redo, and all the keys |
 
 A `!` on the border flags a beam that leaves the table, and `∞` one that closes a loop.
+The panel warns if the two photons leave the meeting splitter apart, since they then can't interfere.
 
 ## Limits
 - Only one slide closes a difference. A slide is two mirrors on one stage, so 1 mm of travel adds
@@ -88,6 +89,8 @@ A `!` on the border flags a beam that leaves the table, and `∞` one that close
   the move each time that a route goes through it. `=` moves the advised slide and no other mount.
   The same two routes are then compared, and differ by at most 1 µm for each time that one goes
   through the slide more than the other. If they aren't matchable, `=` leaves the layout alone.
+- **Leaving together.** There's a warning exactly when both routes arrive at a splitter and have no
+  way out of it in common. A turn by 90° is advised exactly when it would give them one.
 - **Nothing is stale.** After every edit, undo and redo, the beams and the comparison are those of
   the layout as it now is.
 - **Files.** Only saving and exporting write to the disk. An export is made from the layout whose

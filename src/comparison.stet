@@ -1,15 +1,23 @@
 // The two photons' routes from the marked source to the meeting point.
 import ./light { Light }
 import ./matching { Move, Verdict }
-import ./optics
+import ./optics { Parting }
 import ./plan { Plan }
 import ./routes { Found }
 
 // Which of each photon's routes to compare, counting from 1.
 pub data RouteNumbers { a: Int = 1, b: Int = 1 } where a >= 1 and b >= 1
 
-// `source` and `meeting` are indexes in the layout. There's a verdict if both photons arrive.
-pub data Paths { source: Size, meeting: Size, a: Found?, b: Found?, verdict: Verdict? }
+// `source` and `meeting` are indexes in the layout. There's a verdict if both photons arrive, and
+// a parting if they then leave a splitter apart.
+pub data Paths {
+  source: Size,
+  meeting: Size,
+  a: Found?,
+  b: Found?,
+  verdict: Verdict?,
+  parting: Parting?,
+}
 
 pub type Comparison = no_source | no_meeting | paths(Paths)
 
@@ -33,6 +41,10 @@ pub fn compare(plan: Plan, light: Light, numbers: RouteNumbers) -> Comparison {
       }
   }
 
+  claim if result is :paths(paths) {
+    (paths.parting is not none) == leave_apart(light, paths.meeting, paths.a, paths.b)
+  }
+
   source = plan.source_index() else return :no_source
   meeting = plan.meeting_index() else return :no_meeting
   photons = optics.photons(light.layout.mounts[source]) else panic("a source has photons")
@@ -44,7 +56,20 @@ pub fn compare(plan: Plan, light: Light, numbers: RouteNumbers) -> Comparison {
     none
   }
 
-  :paths(Paths { source, meeting, a, b, verdict })
+  :paths(Paths { source, meeting, a, b, verdict, parting: parting_of(light, meeting, a, b) })
+}
+
+// Both routes arrive at a splitter, and have no way out of it in common.
+spec fn leave_apart(light: Light, meeting: Size, a: Found?, b: Found?) -> Bool {
+  mount = light.layout.mounts[meeting]
+  (:splitter(_), some(first), some(second)) = (mount.part, a, b) else return false
+  not optics.share_way_out(mount, first.route.arrival(light), second.route.arrival(light))
+}
+
+fn parting_of(light: Light, meeting: Size, a: Found?, b: Found?) -> Parting? {
+  mount = light.layout.mounts[meeting]
+  (:splitter(_), some(first), some(second)) = (mount.part, a, b) else return none
+  optics.parting(mount, first.route.arrival(light), second.route.arrival(light))
 }
 
 // The beams that either route takes.

@@ -60,6 +60,34 @@ pub fn onward(mount: Mount, ray: Ray) -> List<Ray> {
   }
 }
 
+// Why two photons that enter a splitter can't leave it together.
+pub type Parting = head_on | needs_quarter_turn
+
+// Whether any light from both rays leaves the mount in one direction, whatever its color.
+pub spec fn share_way_out(mount: Mount, a: Ray, b: Ray) -> Bool {
+  any one in onward(mount, a), other in onward(mount, b) { one.heading == other.heading }
+}
+
+// It's none if the rays have a way out in common.
+pub fn parting(splitter: Mount, a: Ray, b: Ray) -> Parting? {
+  require splitter.part is :splitter(_)
+  require fate(splitter, a) is :goes_on, fate(splitter, b) is :goes_on
+  claim (result is none) == share_way_out(splitter, a, b)
+
+  // A turn is advised exactly when it would help.
+  claim if result is some(reason) {
+    (reason is :needs_quarter_turn) == share_way_out(splitter.turned(true).turned(true), a, b)
+  }
+
+  match (a.heading.angle() - b.heading.angle()).abs() {
+    0 => none
+    8 => :head_on
+    // On neighboring faces, they have to come to the coating from its two sides.
+    _ if incidence(splitter, a.heading) == incidence(splitter, b.heading) => :needs_quarter_turn
+    else => none
+  }
+}
+
 // Where a source's photons A and B start, or none for any other mount.
 pub fn photons(mount: Mount) -> (Ray, Ray)? {
   :source(source) = mount.part else return none

@@ -8,6 +8,7 @@ import ./lengths
 import ./light { Light }
 import ./matching { Verdict }
 import ./mounts { Mm, Slide }
+import ./optics { Parting }
 import ./routes { Found }
 
 pub const width = 25
@@ -53,7 +54,17 @@ fn show_paths(layout: Layout, paths: Paths) {
 
   gap = b.route.length() - a.route.length()
   ui.text(describe_gap(gap))
-  ui.column(() => show_verdict(layout, verdict))
+  ui.column(() => {
+    show_verdict(layout, verdict)
+    if paths.parting is some(parting) { ui.text(describe_parting(parting, meeting), style: bad) }
+  })
+}
+
+fn describe_parting(parting: Parting, splitter: Str) -> Text {
+  match parting {
+    :head_on => "A and B enter {splitter} head on, and leave it apart."
+    :needs_quarter_turn => "A and B leave {splitter} apart. Turn it by 90°."
+  }
 }
 
 fn columns(title: Str, a: Str, b: Str) -> Text {

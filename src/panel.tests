@@ -2,7 +2,7 @@ import ./app { App }
 import ./bench { hong_ou_mandel, mount, slide }
 import ./mounts { Mount, Source }
 import ./plan { Plan }
-import ./typing { Desk, down, up }
+import ./typing { Desk, down, left, right, up }
 
 // Marks the last mount as the meeting point.
 fn meeting_at_last(mounts: [Mount]) -> Desk {
@@ -225,4 +225,84 @@ test "in the example each detector sees both photons, and no light goes anywhere
   (detector, from_last) = each(("D2", 1), ("D1", 3))
   desk.press("\t" + "\x1b[Z".repeat(from_last) + "*")
   expect desk.panel("").starts_with("S1 to {detector}, in mm A B route 1 1 ")
+}
+
+// Takes the cursor to a hole, and with it any mount that's in hand.
+fn Desk.go_to(edit self, column: Int, row: Int) {
+  (across, back) = (column - @app.cursor.column, row - @app.cursor.row)
+  @press((if across < 0 { left } else { right }).repeat(across.abs()))
+  @press((if back < 0 { down } else { up }).repeat(back.abs()))
+}
+
+test "it warns of a meeting splitter that's turned the wrong way, and the verdict stays" {
+  warning = "A and B leave BS1 apart. Turn it by 90°."
+  var desk = with_example()
+  expect not desk.panel("").contains("apart")
+  desk.go_to(12, 7)
+  expect desk.press("RR").contains("facing 45°")
+  expect desk.panel("").ends_with(
+    "MATCHABLE (press =) Slide T1 40.131 mm back, to 65.131 mm. ├─────●────────○────────┤ "
+      + "{warning} No stray beams."
+  )
+  expect desk.panel("=").contains("MATCHED") and desk.panel("").contains(warning)
+  expect desk.press("RR").contains("facing 315°") and not desk.panel("").contains("apart")
+}
+
+test "it warns of photons that enter the meeting splitter head on, however that's turned" {
+  var desk = with_example()
+  for column in [9, 6] {
+    desk.go_to(column, 7)
+    desk.press("x")
+  }
+
+  desk.go_to(8, 10)
+  desk.press(" {down}{down}{down} ")
+  desk.go_to(12, 7)
+  panel = desk.panel(each("", "RR"))
+  expect panel.contains("total 733.604 653.342")
+  expect panel.contains("A and B enter BS1 head on, and leave it apart.")
+}
+
+test "there's no warning for photons that enter by one face, at a detector, or if one is missing" {
+  var desk = with_example()
+  desk.go_to(12, 5)
+  expect desk.panel("xs*").starts_with("S1 to BS2, in mm A B route 1 1 ")
+  expect not desk.panel("").contains("apart")
+  expect desk.panel("{down}{down}*").starts_with("S1 to D2, in mm A B route 1 1 ")
+  expect not desk.panel("").contains("apart")
+
+  desk.go_to(12, 7)
+  expect desk.panel("*RR").contains("apart")
+  expect desk.panel("{up}k").contains("B doesn't reach") and not desk.panel("").contains("apart")
+}
+
+// Compares the traced beams that go on from each route's last one.
+test "on any table and for any routes, it warns exactly when no beams leave the splitter together" {
+  var warned = 0, unwarned = 0
+  for seed in 0..300 {
+    layout = bench.random_table(seed)
+    var plan = Plan(layout)
+    _ = plan.mark(layout.mounts.find_last_where(one => one.part is :splitter(_)) else continue)
+    var desk = Desk([])
+    desk.app = App(plan)
+    for key in ["", "a", "b", "a"] {
+      is_warned = desk.press(key).contains("apart")
+      :paths(paths) = desk.app.comparison.value else panic("both are marked")
+      (some(a), some(b)) = (paths.a, paths.b) else {
+        expect not is_warned
+        break
+      }
+
+      expect is_warned
+        == not ways_out(desk.app.light.value, a).has_any(ways_out(desk.app.light.value, b))
+      if is_warned { warned += 1 } else { unwarned += 1 }
+    }
+  }
+
+  expect warned > 20 and unwarned > 20
+}
+
+fn ways_out(light: Light, found: Found) -> Set<Text> {
+  last = found.route.legs.last() else panic("a route has legs")
+  Set.of(light.beams[last.beam].next.map(next => "{light.beams[next].ray.heading.arrow}"))
 }

@@ -27,6 +27,11 @@ pub spec fn Route.beams(self) -> [Size] { @legs.map(leg => leg.beam) }
 // How many times it goes through a mount.
 pub fn Route.passes(self, mount: Size) -> Size { @legs.count(leg => leg.mount == mount) }
 
+// The light as it reaches the meeting point.
+pub fn Route.arrival(self, light: Light) -> Ray {
+  light.beams[@legs[@legs.size - 1].beam].arrival()
+}
+
 // A route, with its place among the photon's routes, counting from 1.
 pub data Found { route: Route, number: Int, has_more: Bool }
 
