@@ -52,7 +52,8 @@ None.
   under the verdict: that they enter head on, or for neighboring faces, to turn it by 90°. The
   verdict and `=` are the same either way. There's no warning at a detector, or if a photon doesn't
   arrive.
-- The warning, any verdict and both kinds of flag fit together at 80 by 24.
+- The warning, any verdict and both kinds of flag fit together at 80 by 24. If the panel is short
+  of room, it drops its blank rows first, and then the last rows of the lengths.
 - With several sources, the first is compared until `*` is pressed on another.
 - Of several slides that could match, the one with the shortest move is advised. If none can, the
   one that falls least short is named. Of two that tie, it's the one that was placed first.

@@ -1,6 +1,6 @@
 // The panel beside the table: the two paths, the slide's verdict, and the flags.
 import extra/term_ui as ui
-import extra/tui { Style }
+import extra/tui { Run, Style }
 import ./comparison { Comparison, Paths }
 import ./glyphs
 import ./layout { Layout }
@@ -17,28 +17,48 @@ const bold = Style { bold: true }
 const good = Style { color: :green, bold: true }
 const bad = Style { color: :red, bold: true }
 
-pub fn show(light: Light, comparison: Comparison) {
-  ui.column(width: :fixed(width), gap: 1, () => {
-    match comparison {
-      :no_source => ui.text("Press p to place a source of photon pairs.")
-      :no_meeting => ui.text("Press * on a splitter or a detector to make it the meeting point.")
-      :paths(paths) => show_paths(light.layout, paths)
-    }
+// Paragraphs with no blank row between them.
+type Section = List<Run>
 
-    ui.column(() => show_flags(light))
-  })
+pub fn show(light: Light, comparison: Comparison) {
+  sections: List<Section> = match comparison {
+    :no_source => [[Run { text: "Press p to place a source of photon pairs." }]]
+    :no_meeting => [
+      [Run { text: "Press * on a splitter or a detector to make it the meeting point." }],
+    ]
+    :paths(paths) => describe_paths(light.layout, paths)
+  }
+
+  ui.with_size(width: :fixed(width), (_, rows) => show_sections(sections + [flags(light)], rows))
 }
 
-fn show_paths(layout: Layout, paths: Paths) {
+// Where they don't fit, the blank rows go first, and then the end of the first section. So the
+// lengths give way to the verdict, the warning and the flags.
+fn show_sections(sections: [Section], rows: Size) {
+  heights = sections.map(section => section.sum(run => tui.wrap([run], width).size))
+  spare = rows - heights.sum()
+  ui.column(
+    gap: if spare >= sections.size - 1 { 1 } else { 0 },
+    () => for index, section in sections {
+      height = if index == 0 and spare < 0 { max(heights[0] + spare, 0) } else { heights[index] }
+      ui.column(
+        height: :fixed(height),
+        () => for run in section { ui.text(run.text, style: run.style) },
+      )
+    },
+  )
+}
+
+fn describe_paths(layout: Layout, paths: Paths) -> List<Section> {
   meeting = layout.mounts[paths.meeting].name
-  ui.column(() => {
-    ui.text("{layout.mounts[paths.source].name} to {meeting}, in mm", style: bold)
-    ui.label(columns("", "A", "B"), style: glyphs.faint)
-    length_row("route", paths, found => "{found.number}{if found.has_more { "+" } else { "" }}")
-    length_row("air", paths, found => "{lengths.in_mm(found.route.air())}")
-    length_row("glass", paths, found => "{lengths.in_mm(found.route.glass())}")
-    length_row("total", paths, found => "{lengths.in_mm(found.route.length())}")
-  })
+  totals: Section = [
+    Run { text: "{layout.mounts[paths.source].name} to {meeting}, in mm", style: bold },
+    Run { text: columns("", "A", "B"), style: glyphs.faint },
+    length_row("route", paths, found => "{found.number}{if found.has_more { "+" } else { "" }}"),
+    length_row("air", paths, found => "{lengths.in_mm(found.route.air())}"),
+    length_row("glass", paths, found => "{lengths.in_mm(found.route.glass())}"),
+    length_row("total", paths, found => "{lengths.in_mm(found.route.length())}"),
+  ]
 
   (some(a), some(b), some(verdict)) = (paths.a, paths.b, paths.verdict) else {
     who = if paths.a is not none {
@@ -49,15 +69,15 @@ fn show_paths(layout: Layout, paths: Paths) {
       "Neither photon reaches"
     }
 
-    return ui.text("{who} {meeting}.", style: bad)
+    return [totals, [Run { text: "{who} {meeting}.", style: bad }]]
   }
 
-  gap = b.route.length() - a.route.length()
-  ui.text(describe_gap(gap))
-  ui.column(() => {
-    show_verdict(layout, verdict)
-    if paths.parting is some(parting) { ui.text(describe_parting(parting, meeting), style: bad) }
-  })
+  var advice = describe_verdict(layout, verdict)
+  if paths.parting is some(parting) {
+    advice.push(Run { text: describe_parting(parting, meeting), style: bad })
+  }
+
+  [totals, [Run { text: describe_gap(b.route.length() - a.route.length()) }], advice]
 }
 
 fn describe_parting(parting: Parting, splitter: Str) -> Text {
@@ -72,14 +92,14 @@ fn columns(title: Str, a: Str, b: Str) -> Text {
 }
 
 // It wraps, so that no digit of a very long path is cut off.
-fn length_row(title: Str, paths: Paths, cell: fn(Found) -> Text) {
-  ui.text(
-    columns(
+fn length_row(title: Str, paths: Paths, cell: fn(Found) -> Text) -> Run {
+  Run {
+    text: columns(
       title,
       paths.a.map(found => cell(found)) else "-",
       paths.b.map(found => cell(found)) else "-",
-    )
-  )
+    ),
+  }
 }
 
 fn describe_gap(gap: Int) -> Text {
@@ -90,31 +110,34 @@ fn describe_gap(gap: Int) -> Text {
   "{later} is {amount} longer,\nso {delay} ps later."
 }
 
-fn show_verdict(layout: Layout, verdict: Verdict) {
+fn describe_verdict(layout: Layout, verdict: Verdict) -> Section {
   match verdict {
     :matchable(move) => {
       name = layout.mounts[move.slide].name
-      if move.travel == 0 {
-        ui.label("MATCHED", style: good)
-        ui.text("Leave {name} at {move.to} mm.")
+      (title, advice) = if move.travel == 0 {
+        ("MATCHED", "Leave {name} at {move.to} mm.")
       } else {
-        ui.label("MATCHABLE (press =)", style: good)
-        ui.text("Slide {name} {describe_travel(move.travel)}, to {move.to} mm.")
+        ("MATCHABLE (press =)", "Slide {name} {describe_travel(move.travel)}, to {move.to} mm.")
       }
 
-      ui.label(gauge(slide_at(layout, move.slide), move.to))
+      [
+        Run { text: title, style: good },
+        Run { text: advice },
+        Run { text: gauge(slide_at(layout, move.slide), move.to) },
+      ]
     }
     :out_of_range(shortfall) => {
       name = layout.mounts[shortfall.slide].name
-      ui.label("OUT OF RANGE", style: bad)
-      ui.text(
-        "{name} would have to go {describe_travel(shortfall.travel)}: {shortfall.excess} mm past its stop."
-      )
+      travel = describe_travel(shortfall.travel)
+      [
+        Run { text: "OUT OF RANGE", style: bad },
+        Run { text: "{name} would have to go {travel}: {shortfall.excess} mm past its stop." },
+      ]
     }
-    :no_slide => {
-      ui.label("NO SLIDE", style: bold)
-      ui.text("No slide changes one path against the other.")
-    }
+    :no_slide => [
+      Run { text: "NO SLIDE", style: bold },
+      Run { text: "No slide changes one path against the other." },
+    ]
   }
 }
 
@@ -144,17 +167,22 @@ fn gauge(slide: Slide, target: Mm) -> Text {
   "├{marks.join("")}┤"
 }
 
-fn show_flags(light: Light) {
+fn flags(light: Light) -> Section {
   ends = List.filled_by(light.beams.size, index => light.end(index))
   edges = ends.count(end => end is :edge)
   loops = ends.count(end => end is :closes_loop(_))
+  var section = Section()
   if edges > 0 {
-    ui.text("! {edges.with_noun("beam", "beams")} off the table", style: bad)
+    section.push(Run { text: "! {edges.with_noun("beam", "beams")} off the table", style: bad })
   }
 
   if loops > 0 {
-    ui.text("∞ {loops.with_noun("beam", "beams")} in a loop", style: bad)
+    section.push(Run { text: "∞ {loops.with_noun("beam", "beams")} in a loop", style: bad })
   }
 
-  if edges + loops == 0 and not ends.is_empty() { ui.text("No stray beams.", style: glyphs.faint) }
+  if edges + loops == 0 and not ends.is_empty() {
+    section.push(Run { text: "No stray beams.", style: glyphs.faint })
+  }
+
+  section
 }

@@ -1,7 +1,8 @@
 import ./app { App }
 import ./bench { hong_ou_mandel, mount, slide }
-import ./mounts { Mount, Source }
+import ./mounts { Mount, Part, Source }
 import ./plan { Plan }
+import ./routes { Leg, Route }
 import ./typing { Desk, down, left, right, up }
 
 // Marks the last mount as the meeting point.
@@ -305,4 +306,55 @@ test "on any table and for any routes, it warns exactly when no beams leave the 
 fn ways_out(light: Light, found: Found) -> Set<Text> {
   last = found.route.legs.last() else panic("a route has legs")
   Set.of(light.beams[last.beam].next.map(next => "{light.beams[next].ray.heading.arrow}"))
+}
+
+// The photons leave the last mount apart and go off the table, and another source's light loops.
+fn with_all_troubles(stage: Part, has_long_names: Bool) -> List<Mount> {
+  far_ring = bench.ring().map(one => {
+    mount("X{one.name}", one.hole.column + 12, one.hole.row + 4, one.angle, one.part)
+  })
+
+  all = bench.hong_ou_mandel(stage)[..7] + far_ring + [mount("BS1", 9, 6, 2, bench.cube)]
+  if not has_long_names { return all }
+  all.map(one => Mount { ..one, name: "{one.name}-delay_arm_2".first_bytes(12) })
+}
+
+fn expect_all_shown(panel: Str, verdict: Str) {
+  expect panel.contains(verdict) and panel.contains("apart. Turn it by 90°.")
+  expect panel.contains("beams off the table ∞ 1 beam in a loop")
+}
+
+test "the warning, any verdict and both kinds of flag fit at 80 by 24, under all the lengths" {
+  (stage, verdict) = each(
+    (slide(75, 70), "to 62.500 mm. ├──────────────────○─●──┤"),
+    (slide(75, 62.5), "62.500 mm. ├──────────────────●────┤"),
+    (slide(50, 20), "12.500 mm past its stop."),
+  )
+  var desk = meeting_at_last(with_all_troubles(stage, has_long_names: each(false, true)))
+
+  // This takes a second row from the table and the panel.
+  desk.app.save_problem = each(none, some("a long reason ".repeat(8)))
+  panel = desk.panel("")
+  expect_all_shown(panel, verdict)
+  expect panel.contains("total 452.631") and not panel.contains("…")
+}
+
+test "they fit with paths of kilometers too, whose lengths wrap" {
+  var desk = meeting_at_last(with_all_troubles(slide(75, 20), has_long_names: true))
+  :paths(real) = desk.app.comparison.value else panic("both are marked")
+  (some(a), some(b)) = (real.a, real.b) else panic("both arrive")
+  detour = Leg { beam: 0, mount: 2, air: 9_000_000_000_000, glass: 900_000_000_000 }
+  long = Route { legs: [detour] + a.route.legs }
+  (verdict, words) = each(
+    (matching.judge(desk.app.light.layout, long, b.route), "mm past its stop."),
+    (Verdict.no_slide, "against the other."),
+  )
+  paths = Paths { ..real, a: Found { ..a, route: long }, verdict }
+
+  var session = ui.Session.new((width, 21))
+  frame = session.render((edit provider) => with ui.View = edit provider {
+    show(desk.app.light.value, :paths(paths))
+  })
+
+  expect_all_shown(frame.text().words().list().join(" "), words)
 }
