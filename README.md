@@ -50,7 +50,7 @@ A file that doesn't exist yet starts as an empty table, of 24 by 18 holes unless
 | `r` `R`, `Space`, `x` | turn, carry or remove a mount |
 | `n` `c` `v` `l` | set its name, its color, its thickness or position, or a slide's travel |
 | `*` | make a splitter or a detector the meeting point |
-| `a` `b` | compare a photon's next route, if it has several |
+| `a` `b` | compare a photon's next route, if it has several, up to 99. The choice is saved |
 | `w` | list the paths leg by leg, and where each beam ends |
 | `u` `U`, `?` | undo and redo, and all the keys |
 
@@ -109,10 +109,10 @@ tracing is proved to finish.
 - Which key does what, typing values, undo and redo, how long a choice of routes lasts, and the
   table that's shown while a mount is carried.
 - The export's rows. Their holes are compared with those that are drawn, on random tables.
-- That a saved layout reads back the same, and survives kills, power cuts, disk faults, a second
+- That a saved layout and its choice of routes read back the same, and survives kills, power cuts, disk faults, a second
   window and an edit by hand.
 - The example: that it gives the screen above, and that each detector sees both photons.
 
 ## What's checked as it runs
-- A length, a name or an angle that's typed or read from a file is refused if it's out of range, and
+- A length, a name, an angle or a route's number that's typed or read from a file is refused if it's out of range, and
   so is a slide's position past its travel.

@@ -1,12 +1,12 @@
 // The state of the editor, and what the user can do to it. It knows nothing of keys or files.
 import ./adjusting { Field }
-import ./comparison { Comparison, RouteNumbers }
+import ./comparison { Comparison }
 import ./grid { Heading, Hole }
 import ./layout { Refusal }
 import ./light { Light }
 import ./mounts { Kind, Mm, Mount, Slide }
 import ./placing
-import ./plan { Plan }
+import ./plan { Plan, RouteNumbers, max_route_number }
 
 pub type Notice = done(Text) | refused(Text)
 
@@ -32,30 +32,28 @@ pub type App {
   pub prompt: Prompt? = none,
   pub page: Page? = none,
   pub save_problem: Text? = none,
-  route_numbers: RouteNumbers = RouteNumbers {},
   past: List<Frozen<Plan>> = [],
   undone: List<Frozen<Plan>> = [],
 }
   claim @light.layout == shown(@plan.value, @held).layout
-  claim comparison.compare(shown(@plan.value, @held), @light.value, @route_numbers) returns _
-  claim @comparison.value
-    == comparison.compare(shown(@plan.value, @held), @light.value, @route_numbers)
+  claim comparison.compare(shown(@plan.value, @held), @light.value) returns _
+  claim @comparison.value == comparison.compare(shown(@plan.value, @held), @light.value)
 
 pub fn App.new(take plan: Plan) -> App {
   cursor = Hole { column: min(3, plan.layout.size.columns), row: plan.layout.size.rows.ceil_div(2) }
   light = Light(plan.layout)
-  compared = comparison.compare(plan, light, RouteNumbers {})
+  compared = comparison.compare(plan, light)
   App { plan: Frozen.of(plan), light: Frozen.of(light), comparison: Frozen.of(compared), cursor }
 }
 
 fn App.refuse(edit self, reason: Str) { @notice = :refused(reason) }
 
 // Every change to the plan comes through here, so the beams never lag behind it.
-fn App.switch_to(edit self, take plan: Frozen<Plan>, take held: Held?, numbers: RouteNumbers) {
+fn App.switch_to(edit self, take plan: Frozen<Plan>, take held: Held?) {
   on_screen = shown(plan.value, held)
   light = Light(on_screen.layout)
-  @comparison = Frozen.of(comparison.compare(on_screen, light, numbers))
-  (@plan, @held, @light, @route_numbers) = (plan, held, Frozen.of(light), numbers)
+  @comparison = Frozen.of(comparison.compare(on_screen, light))
+  (@plan, @held, @light) = (plan, held, Frozen.of(light))
 }
 
 // The plan with the held mount put down. Fails if that doesn't fit.
@@ -69,10 +67,12 @@ fn shown(plan: Plan, held: Held?) -> Plan {
   with_held(plan, held else return plan) catch _ { plan }
 }
 
-// Leaves the user's hands empty. Another source or meeting point starts from the shortest routes.
-fn App.change_plan(edit self, take changed: Frozen<Plan>) {
-  is_same = @plan.value.compares_same_mounts(changed.value)
-  @switch_to(changed, none, if is_same { @route_numbers } else { RouteNumbers {} })
+// Leaves the user's hands empty. The routes that are chosen now stay, even through an undo, but
+// another source or meeting point starts from the shortest.
+fn App.change_plan(edit self, take changed: Plan) {
+  is_same = @plan.value.compares_same_mounts(changed)
+  changed.route_numbers = if is_same { @plan.route_numbers } else { RouteNumbers {} }
+  @switch_to(Frozen.of(changed), none)
 }
 
 // Makes a change that can be undone.
@@ -84,19 +84,19 @@ fn App.commit(edit self, take changed: Plan) {
 
   @past.push(@plan)
   @undone.clear()
-  @change_plan(Frozen.of(changed))
+  @change_plan(changed)
 }
 
 pub fn App.undo(edit self) {
   earlier = @past.pop() else return @refuse("There's nothing to undo.")
   @undone.push(@plan)
-  @change_plan(earlier)
+  @change_plan(earlier.into_owned())
 }
 
 pub fn App.redo(edit self) {
   later = @undone.pop() else return @refuse("There's nothing to redo.")
   @past.push(@plan)
-  @change_plan(later)
+  @change_plan(later.into_owned())
 }
 
 pub fn App.move_cursor(edit self, heading: Heading, holes: Size) {
@@ -130,7 +130,7 @@ pub fn App.place(edit self, kind: Kind) {
   if not @try_to_put_down(held) { @held = held }
 }
 
-fn App.hold(edit self, take held: Held?) { @switch_to(@plan, held, @route_numbers) }
+fn App.hold(edit self, take held: Held?) { @switch_to(@plan, held) }
 
 pub fn App.pick_up(edit self) {
   require @held is none
@@ -185,7 +185,7 @@ fn App.replace(edit self, index: Size, mount: Mount) -> Bool {
   }
 
   claim if (old @plan.value).compares_same_mounts(@plan.value) {
-    @route_numbers == old @route_numbers
+    @plan.route_numbers == old @plan.route_numbers
   }
 
   var changed = copy @plan.value
@@ -257,7 +257,7 @@ pub fn App.mark(edit self) {
 
 pub type Photon = a | b
 
-// Goes on to a photon's next longer route, or back to a shorter one.
+// Goes on to a photon's next longer route, or back to a shorter one. That's no step for undo.
 pub fn App.change_route(edit self, photon: Photon, is_longer: Bool) {
   :paths(paths) = @comparison.value else return @refuse("No paths are being compared.")
   found = (if photon is :a { paths.a } else { paths.b })
@@ -266,9 +266,13 @@ pub fn App.change_route(edit self, photon: Photon, is_longer: Bool) {
   if not is_longer and found.number == 1 { return @refuse("That photon has no shorter route.") }
 
   number = found.number + if is_longer { 1 } else { -1 }
-  var numbers = copy @route_numbers
-  if photon is :a { numbers.a = number } else { numbers.b = number }
-  @switch_to(@plan, @held, numbers)
+  if number > max_route_number {
+    return @refuse("Routes are only numbered up to {max_route_number}.")
+  }
+
+  var changed = copy @plan.value
+  if photon is :a { changed.route_numbers.a = number } else { changed.route_numbers.b = number }
+  @switch_to(Frozen.of(changed), @held)
 }
 
 // Moves the slide to where the two paths are equal.
@@ -285,15 +289,15 @@ pub fn App.match_paths(edit self) {
   if @comparison.value is :paths(paths) and paths.verdict is some(:matchable(move)) {
     spec (plan, light) = (@plan.value, @light.value)
     prove identical(shown(plan, none), plan)
-    prove comparison.compare(plan, light, @route_numbers) returns _
+    prove comparison.compare(plan, light) returns _
     mount = @plan.layout.mounts[move.slide]
     :slide(slide) = mount.part else panic("a verdict names a slide")
     moved = Mount { ..mount, part: :slide(Slide { ..slide, position: move.to }) }
     prove @plan.layout.has_room(moved, move.slide)
     _ = @replace(move.slide, moved)
-    prove @held is none and @route_numbers == old @route_numbers
-    prove comparison.compare(@plan.value, @light.value, @route_numbers) returns _
-    proof comparison.advice_is_good(plan, light, @plan.value, @light.value, @route_numbers, move)
+    prove @held is none and @plan.route_numbers == old @plan.route_numbers
+    prove comparison.compare(@plan.value, @light.value) returns _
+    proof comparison.advice_is_good(plan, light, @plan.value, @light.value, move)
   } else {
     @refuse("The paths aren't matchable.")
   }

@@ -23,7 +23,7 @@ test "the chosen routes last just as long as the same two mounts are compared" {
     var app = busy_app(seed), rng = random.new(u32(seed))
     for _ in 0..60 {
       app.change_route(if rng.below(2) == 0 { :a } else { :b }, is_longer: true)
-      (names, numbers) = (app.compared_names(), app.route_numbers)
+      (names, numbers) = (app.compared_names(), app.plan.route_numbers)
       for _ in 0..rng.below(4) { app.jump(is_backward: rng.below(2) == 0) }
       match rng.below(8) {
         0 => app.undo()
@@ -34,7 +34,7 @@ test "the chosen routes last just as long as the same two mounts are compared" {
       }
 
       is_same = app.compared_names() == names
-      expect app.route_numbers == if is_same { numbers } else { RouteNumbers {} }
+      expect app.plan.route_numbers == if is_same { numbers } else { RouteNumbers {} }
       if numbers != RouteNumbers {} {
         if is_same { kept += 1 } else { dropped += 1 }
       }

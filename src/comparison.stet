@@ -5,9 +5,6 @@ import ./optics { Parting }
 import ./plan { Plan }
 import ./routes { Found }
 
-// Which of each photon's routes to compare, counting from 1.
-pub data RouteNumbers { a: Int = 1, b: Int = 1 } where a >= 1 and b >= 1
-
 // `source` and `meeting` are indexes in the layout. There's a verdict if both photons arrive, and
 // a parting if they then leave a splitter apart.
 pub data Paths {
@@ -21,7 +18,7 @@ pub data Paths {
 
 pub type Comparison = no_source | no_meeting | paths(Paths)
 
-pub fn compare(plan: Plan, light: Light, numbers: RouteNumbers) -> Comparison {
+pub fn compare(plan: Plan, light: Light) -> Comparison {
   proved require light.layout == plan.layout
   claim match result {
     :no_source => plan.source_index() is none
@@ -32,8 +29,8 @@ pub fn compare(plan: Plan, light: Light, numbers: RouteNumbers) -> Comparison {
   // Each photon of that source has the route that was asked for it, and those two are judged.
   claim if result is :paths(paths) {
     optics.photons(light.layout.mounts[paths.source]) is some((a, b))
-      and paths.a == routes.find(light, a, paths.meeting, numbers.a)
-      and paths.b == routes.find(light, b, paths.meeting, numbers.b)
+      and paths.a == routes.find(light, a, paths.meeting, plan.route_numbers.a)
+      and paths.b == routes.find(light, b, paths.meeting, plan.route_numbers.b)
       and if (paths.a, paths.b) is (some(first), some(second)) {
         paths.verdict == matching.judge(light.layout, first.route, second.route)
       } else {
@@ -48,8 +45,8 @@ pub fn compare(plan: Plan, light: Light, numbers: RouteNumbers) -> Comparison {
   source = plan.source_index() else return :no_source
   meeting = plan.meeting_index() else return :no_meeting
   photons = optics.photons(light.layout.mounts[source]) else panic("a source has photons")
-  a = routes.find(light, photons.0, meeting, numbers.a)
-  b = routes.find(light, photons.1, meeting, numbers.b)
+  a = routes.find(light, photons.0, meeting, plan.route_numbers.a)
+  b = routes.find(light, photons.1, meeting, plan.route_numbers.b)
   verdict = if a is some(first) and b is some(second) {
     some(matching.judge(light.layout, first.route, second.route))
   } else {
@@ -95,34 +92,27 @@ pub spec fn arrive_together(before: Paths, after: Paths, slide: Size) -> Bool {
 }
 
 // Once the slide is moved as advised, tracing and comparing afresh finds the paths equal.
-pub proof fn advice_is_good(
-  plan: Plan,
-  light: Light,
-  moved: Plan,
-  moved_light: Light,
-  numbers: RouteNumbers,
-  move: Move,
-) {
+pub proof fn advice_is_good(plan: Plan, light: Light, moved: Plan, moved_light: Light, move: Move) {
   require light.layout == plan.layout, moved_light.layout == moved.layout
-  require compare(plan, light, numbers) returns _, compare(moved, moved_light, numbers) returns _
-  require compare(plan, light, numbers) is :paths(paths)
-    and paths.verdict == Verdict.matchable(move)
+  require compare(plan, light) returns _, compare(moved, moved_light) returns _
+  require compare(plan, light) is :paths(paths) and paths.verdict == Verdict.matchable(move)
   require moved.layout.is_slid_from(plan.layout, move.slide, move.travel.units)
+  require moved.route_numbers == plan.route_numbers
   require moved.source_index() == plan.source_index(), moved.meeting_index() == plan.meeting_index()
-  claim compare(plan, light, numbers) is :paths(before)
-    and compare(moved, moved_light, numbers) is :paths(after)
+  claim compare(plan, light) is :paths(before)
+    and compare(moved, moved_light) is :paths(after)
     and arrive_together(before, after, move.slide)
 
-  :paths(before) = compare(plan, light, numbers) else return
+  :paths(before) = compare(plan, light) else return
   (a, b) = optics.photons(light.layout.mounts[before.source]) else return
   prove moved_light.layout.mounts[before.source] == light.layout.mounts[before.source]
   routes.slide_adds_twice_its_move(
-    light, moved_light, move.slide, move.travel.units, a, before.meeting, numbers.a,
+    light, moved_light, move.slide, move.travel.units, a, before.meeting, plan.route_numbers.a,
   )
   routes.slide_adds_twice_its_move(
-    light, moved_light, move.slide, move.travel.units, b, before.meeting, numbers.b,
+    light, moved_light, move.slide, move.travel.units, b, before.meeting, plan.route_numbers.b,
   )
-  :paths(after) = compare(moved, moved_light, numbers) else return
+  :paths(after) = compare(moved, moved_light) else return
   (some(old_a), some(old_b), some(new_a), some(new_b)) =
     (before.a, before.b, after.a, after.b) else return
   prove matching.closes_gap(light.layout, old_a.route, old_b.route, move)

@@ -394,3 +394,75 @@ test "a real layout is read, and opening it leaves it as it is" with scenarios {
     expect read_file("lab.json") == example
   })
 }
+
+// The panel's row of route numbers.
+fn routes(a: Str, b: Str) -> Text { "route {a.pad_start(9)} {b.pad_start(9)}" }
+
+fn quit(process: HostProcess) {
+  process.type_text("q")
+  expect process.wait_for_exit(10s) == 0
+}
+
+test "a table that was matched on a longer route opens on that route" with scenarios {
+  var plan = Plan.from_json(example) catch invalid { panic("{invalid.reason}") }
+  for one in [
+    bench.mount("BS2", 18, 12, 2, bench.cube_of(12.7)),
+    bench.mount("BS3", 18, 9, 6, bench.cube_of(12.7)),
+    bench.mount("M6", 19, 12, 10, :mirror),
+    bench.mount("M7", 19, 9, 6, :mirror),
+  ] {
+    plan.add(one) catch refusal { panic("{refusal.reason()}") }
+  }
+
+  on_machine(() => {
+    write_file("lab.json", plan.to_json())
+    first = start()
+    press(first, "", "total   746.972")
+    press(first, "a=", "MATCHED")
+    quit(first)
+
+    second = start()
+    for text in [routes("2", "1"), "total   796.972", "MATCHED", "Leave T1 at 96.815 mm."] {
+      press(second, "", text)
+    }
+
+    press(second, "A", routes("1+", "1"))
+    quit(second)
+
+    third = start()
+    for text in [routes("1+", "1"), "Slide T1 25.000 mm", "forward, to 71.815 mm."] {
+      press(third, "", text)
+    }
+
+    quit(third)
+  })
+}
+
+test "a file with no route numbers opens on route 1, and is left as it is" with scenarios {
+  on_machine(() => {
+    write_file("lab.json", example)
+    process = start()
+    press(process, "", routes("1", "1"))
+    quit(process)
+    expect not example.contains("routes") and read_file("lab.json") == example
+  })
+}
+
+test "route 99 is saved within a moment, and a file with 100 or 0 is refused" with scenarios {
+  layout = bench.table_with(bench.ring() + [bench.mount("D1", 6, 8, 4, :detector)])
+  on_machine(() => {
+    write_file("lab.json", Plan(layout).to_json())
+    process = start()
+    press(process, "\x1b[Z*", routes("1+", "-"))
+    _ = tasks.sleep(1s)
+    press(process, "a".repeat(99), "up to 99")
+    _ = tasks.sleep(1s)
+    process.signal(:kill)
+
+    again = start()
+    press(again, "", routes("99+", "-"))
+    quit(again)
+    saved = read_file("lab.json") else panic("it was saved")
+    for number in ["100", "0"] { expect_refusal(saved.replace("99", number), `"routes.a"`) }
+  })
+}

@@ -166,6 +166,21 @@ test "the chosen routes stay when the meeting point is renamed or moved" {
   expect desk.panel(" {down} ").starts_with("S1 to End, in mm A B route 3+ 2+ air 775.000")
 }
 
+test "choosing a route is no step for undo, and neither undo nor redo changes the choice" {
+  var desk = meeting_at_last([mount("K1", 3, 9, 0, :block)] + ring_for_both())
+  expect desk.panel("anEnd\rab").starts_with("S1 to End, in mm A B route 3+ 2+")
+  expect desk.panel("u").starts_with("S1 to D1, in mm A B route 3+ 2+")
+  expect desk.panel("bU").starts_with("S1 to End, in mm A B route 3+ 3+")
+}
+
+test "a and b stop at route 99, and say so" {
+  var desk = meeting_at_last([mount("K1", 3, 9, 0, :block)] + ring_for_both())
+  (key, row) = each(("a", "route 99+ 1+"), ("b", "route 1+ 99+"))
+  expect not desk.press(key.repeat(98)).contains("up to 99") and desk.panel("").contains(row)
+  expect desk.press(key).contains("Routes are only numbered up to 99.")
+  expect desk.panel("").contains(row)
+}
+
 test "undoing a mark doesn't carry the chosen routes over to the earlier meeting point" {
   exit = [mount("BS3", 6, 8, 2, bench.cube), mount("D1", 6, 6, 4, :detector)]
   var desk = meeting_at_last([mount("K1", 3, 9, 0, :block)] + ring_for_both()[..6] + exit)

@@ -1,8 +1,15 @@
-// What a file holds: a layout, and the two mounts between which paths are compared.
+// What a file holds: a layout, the two mounts between which paths are compared, and by which
+// routes.
 import json { Json }
 import ./grid { TableSize }
 import ./layout { Layout }
 import ./mounts { Mount, Name, Part }
+
+pub const max_route_number = 99
+pub type RouteNumber = Int where 1 <= it <= max_route_number
+
+// Which of each photon's routes to compare.
+pub data RouteNumbers { a: RouteNumber = 1, b: RouteNumber = 1 }
 
 // `source` and `meeting` are the names of the mounts that the user has marked. A file whose mark
 // named no such mount would be refused, so no plan may have one.
@@ -10,6 +17,7 @@ pub type Plan {
   pub readonly layout: Layout,
   pub readonly source: Name? = none,
   pub readonly meeting: Name? = none,
+  pub route_numbers: RouteNumbers = RouteNumbers {},
 }
   claim @source is none
     or any mount in @layout.mounts { @source == mount.name and is_source(mount.part) }
@@ -117,12 +125,25 @@ fn Plan.is_same_mount(self, index: Size?, changed: Plan, changed_index: Size?) -
   before.name == after.name or before.hole == after.hole
 }
 
-data Saved { size: TableSize, source: Name? = none, meeting: Name? = none, mounts: List<Mount> }
+data Saved {
+  size: TableSize,
+  source: Name? = none,
+  meeting: Name? = none,
+  routes: RouteNumbers = RouteNumbers {},
+  mounts: List<Mount>,
+}
 
 Saved is Json { is_saved = true }
 
 pub fn Plan.to_json(self) -> Text {
-  saved = Saved { size: @layout.size, source: @source, meeting: @meeting, mounts: @layout.mounts }
+  saved = Saved {
+    size: @layout.size,
+    source: @source,
+    meeting: @meeting,
+    routes: @route_numbers,
+    mounts: @layout.mounts,
+  }
+
   json.pretty(json.encode(saved)) + "\n"
 }
 
@@ -148,5 +169,5 @@ pub fn Plan.from_json(bytes: [u8]) -> Plan {
     fail Invalid { reason: "no splitter or detector is called {name}" }
   }
 
-  Plan { layout, source: saved.source, meeting: saved.meeting }
+  Plan { layout, source: saved.source, meeting: saved.meeting, route_numbers: saved.routes }
 }

@@ -24,8 +24,9 @@ test "a new mount doesn't inherit the mark of a removed one with its name" {
   expect plan.meeting_index() is none and plan.source_index() == 0
 }
 
-test "a plan reads back as it was saved" (seed: u16) {
+test "a plan reads back as it was saved" (seed: u16, numbers: RouteNumbers) {
   var plan = Plan(bench.random_table(seed))
+  plan.route_numbers = numbers
   _ = plan.mark(seed % plan.layout.mounts.size)
   expect Plan.from_json(plan.to_json()) == plan
 }
@@ -46,5 +47,7 @@ test "a file that breaks a rule is refused, with the reason" {
   expect complaint(`"source": "S2"`, `"source": "S3"`) == "no source is called S3"
   expect complaint(`"position": 20.000`, `"position": 75.001`).contains("past the end")
   expect complaint(`turn": 8`, `turn": 9`).contains("can't face that way")
+  expect complaint(`"a": 1`, `"a": 0`).contains("must be 1 to 99")
+  expect complaint(`"b": 1`, `"b": 100`).contains("must be 1 to 99")
   expect complaint(`"rows"`, `"height": 1, "rows"`).contains("isn't known")
 }

@@ -73,7 +73,8 @@ finally:
 
 assert termios.tcgetattr(its_end) == mode_before, "the terminal wasn't put back"
 with open("lab.json") as file:
-    assert len(json.load(file)["mounts"]) == len(layout["mounts"]) - 1
+    saved = json.load(file)
+assert len(saved["mounts"]) == len(layout["mounts"]) - 1 and saved["routes"] == {"a": 2, "b": 1}
 with open("holes.csv", newline="") as file:
     holes = [hole for row in csv.DictReader(file) for hole in row["screw_holes"].split()]
 assert len(holes) == len(set(holes)) == COLUMNS * ROWS - 1 and "(4,40)" not in holes
