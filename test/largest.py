@@ -4,7 +4,7 @@
 Sources of every color shine into a field of splitters that's walled in by mirrors, so there are
 loops everywhere and far too many routes to list.
 """
-import csv, fcntl, json, os, pty, select, struct, subprocess, termios, time
+import csv, fcntl, json, os, pty, select, signal, struct, subprocess, termios, time
 
 COLUMNS, ROWS = 240, 80
 COLORS = ["infrared", "infrared", "violet", "green", "red", "telecom"]
@@ -46,6 +46,14 @@ def press(keys, expected):
     print(f"{keys!r} took {time.time() - start:.2f} s")
 
 
+def wait_for_exit():
+    deadline = time.time() + 60
+    while program.poll() is None and time.time() < deadline:
+        if select.select([terminal], [], [], 0.1)[0]:
+            os.read(terminal, 1 << 16)
+    return program.poll()
+
+
 layout = full_table()
 with open("lab.json", "w") as file:
     json.dump(layout, file)
@@ -63,11 +71,7 @@ try:
     press("w\x0c", "Photon A, route 2")
     press("qe", "Exported")
     os.write(terminal, b"q")
-    deadline = time.time() + 60
-    while program.poll() is None and time.time() < deadline:
-        if select.select([terminal], [], [], 0.1)[0]:
-            os.read(terminal, 1 << 16)
-    assert program.poll() == 0
+    assert wait_for_exit() == 0
 finally:
     program.kill()
 
@@ -78,3 +82,20 @@ assert len(saved["mounts"]) == len(layout["mounts"]) - 1 and saved["routes"] == 
 with open("holes.csv", newline="") as file:
     holes = [hole for row in csv.DictReader(file) for hole in row["screw_holes"].split()]
 assert len(holes) == len(set(holes)) == COLUMNS * ROWS - 1 and "(4,40)" not in holes
+
+# Each turn takes a while on this table, so a key that's held down piles up minutes of work.
+program = subprocess.Popen([os.environ["PROGRAM"], "lab.json"], stdin=its_end, stdout=its_end)
+try:
+    press("", "in a loop")
+    with open("lab.json", "a") as file:
+        file.write("edited by hand")
+    press("nMine\r\x0c", "SAVED")
+    os.write(terminal, b"r" * 500)
+    time.sleep(1)
+    program.send_signal(signal.SIGHUP)
+    assert wait_for_exit() == -signal.SIGHUP
+finally:
+    program.kill()
+
+with open("lab.json.unsaved") as file:
+    assert any(mount["name"] == "Mine" for mount in json.load(file)["mounts"])
