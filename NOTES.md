@@ -70,6 +70,7 @@ None.
   FILE.unsaved, or the first free one of FILE.unsaved-2, -3 and so on. Standard error names it, and
   says why the save failed. The layout is only printed if that fails too. Either way the exit code
   is 1, unless a signal ended the program.
+- After a signal, keys that are still waiting are dropped, and the program has 30 seconds to finish.
 - An export replaces an earlier one without asking, and knows it by its row of headings. It never
   replaces any other file that has something in it. `e` does nothing while a mount is carried,
   and is refused while the layout has no file.

@@ -6,6 +6,7 @@ import io
 import screen_io { ScreenIo }
 import sockets
 import system
+import tasks
 import terminal
 import extra/term_ui as ui
 import ./app { App, Notice }
@@ -24,8 +25,9 @@ data Options {
 
 Options is cli.Cli { file as "FILE", export as "--export CSV" }
 
-// How long the program has to finish after a signal such as SIGTERM.
-const time_to_stop = 5s
+// How long the program has to finish after a signal such as SIGTERM. One edit of a full table
+// can take several seconds on a high route, and has to end before the work can be saved.
+const time_to_stop = 30s
 
 const save_interval = 250ms
 
@@ -87,6 +89,9 @@ fn export_holes(options: Options, app: App) -> Notice {
 
 // The view, and the two things that it leaves to this module because they need files.
 fn show(options: Options, edit state: State) {
+  // After a signal, keys that have piled up would use the time that the last save needs.
+  if not tasks.yield_now() { return }
+
   view.show(edit state.app)
   if not state.file.holds(state.app.plan.value) and ui.every("save", save_interval) {
     save(options.file.path(), edit state)
