@@ -9,9 +9,6 @@ proof fn slides_change_no_stretch(one: Light, other: Light, meeting: Size) {
   claim stretches_of(one, meeting) == stretches_of(other, meeting)
 
   optics.slides_turn_no_ray(one.layout.mounts[meeting], other.layout.mounts[meeting])
-  prove every index in 0..one.beams.size {
-    arrives(one, index, meeting) == arrives(other, index, meeting)
-  }
 
   prove every index in 0..one.beams.size {
     length_at_rest(one, index, meeting) == length_at_rest(other, index, meeting)
