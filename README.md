@@ -89,8 +89,9 @@ The panel warns if the two photons leave the meeting splitter apart, since they 
   the move each time that a route goes through it. `=` moves the advised slide and no other mount.
   The same two routes are then compared, and differ by at most 1 µm for each time that one goes
   through the slide more than the other. If they aren't matchable, `=` leaves the layout alone.
-- **Leaving together.** There's a warning exactly when both routes arrive at a splitter and have no
-  way out of it in common. A turn by 90° is advised exactly when it would give them one.
+- **Leaving together.** The photons are found to leave apart exactly when both routes arrive at a
+  splitter and have no way out of it in common. Which of the two warnings the panel then shows, and
+  that it fits, is only tested.
 - **Nothing is stale.** After every edit, undo and redo, the beams and the comparison are those of
   the layout as it now is.
 - **Files.** Only saving and exporting write to the disk. An export is made from the layout whose
@@ -109,10 +110,10 @@ tracing is proved to finish.
 - Which key does what, typing values, undo and redo, how long a choice of routes lasts, and the
   table that's shown while a mount is carried.
 - The export's rows. Their holes are compared with those that are drawn, on random tables.
-- That a saved layout and its choice of routes read back the same, and survives kills, power cuts, disk faults, a second
-  window and an edit by hand.
+- That a saved layout reads back the same, with its choice of routes, and survives kills, power
+  cuts, disk faults, a second window and an edit by hand.
 - The example: that it gives the screen above, and that each detector sees both photons.
 
 ## What's checked as it runs
-- A length, a name, an angle or a route's number that's typed or read from a file is refused if it's out of range, and
-  so is a slide's position past its travel.
+- A length, a name, an angle or a route's number that's typed or read from a file is refused if it's
+  out of range, and so is a slide's position past its travel.
