@@ -16,6 +16,9 @@ None.
 7. When I leave, any work that couldn't be saved is in a copy that replaced nothing, or else is
    printed.
 8. At a meeting splitter, I'm warned exactly when the two compared routes have no way out in common.
+9. A scan never passes a stop. Unless it's called cut short, one of its positions is within a
+   quarter of the dip's width of the true match, whenever my table is within the tolerance.
+10. The exported positions are those that the scan's page gives, for the layout as it now is.
 
 ## Other rules
 ### The table
@@ -59,18 +62,43 @@ None.
   one that falls least short is named. Of two that tie, it's the one that was placed first.
 - "Back" is away from the beam, which lengthens the path.
 
+### The scan
+- A source or a filter has a bandwidth of 0.1 to 50 nm, to 3 decimals, and 10 unless set. The
+  layout has a tolerance of 0 to 100 mm, and 2 unless set. Both are saved and undone like any edit,
+  and neither changes a beam, a length or a verdict.
+- With no scan, `i` and `E` give the first of these that fails:
+  1. Both photons reach the meeting point.
+  2. They enter a splitter by two faces, and leave it together.
+  3. They have the same color.
+  4. The light from each way out reaches a detector of its own, without meeting a splitter again.
+  5. A slide can match the paths.
+  6. The step is at least 1 µm.
+- The bandwidth that counts is the narrowest of the compared source's, and of the filters on the two
+  routes or on the ways to the two detectors. Those are named in the order that they were placed.
+- The advised slide is scanned, in steps of a quarter of the dip's width in its travel, rounded down
+  to 1 µm. The positions are the advised one, and to each side the fewest whole steps that cover a
+  path difference of the tolerance plus two dip widths.
+- Positions past a stop are left out, and one right at a stop is kept. For each stop that cuts the
+  scan short, front first, the page and `E` say how far past it the farthest position lay.
+- While a mount is carried, `i` is about the table that's shown, as `w` is, and `o` does nothing.
+- The scan's export has a row for each position, in rising order, with how much later B would arrive
+  than A. A delay that rounds to nothing is 0.000, with no sign.
+
 ### Files
 - A change is saved within a quarter of a second, and again on leaving. A new file is only made once
-  something is placed.
-- Both route numbers are saved, like any other change. A file without them opens on route 1.
+  something is placed, or the tolerance is changed.
+- Both route numbers are saved, like any other change. A file without them opens on route 1, and
+  one without a bandwidth or a tolerance gets the usual value.
 - A file that's damaged or breaks a rule is refused, and left as it is. That includes a route number
-  outside 1 to 99, and an older file whose cubes have too little room.
+  outside 1 to 99, a bandwidth or a tolerance that's out of range, and an older file whose cubes
+  have too little room.
 - If a save fails, or finds that something else has changed the file, the screen says NOT SAVED.
 - If the last save fails on leaving, by a key or a signal, the layout is written beside FILE as
   FILE.unsaved, or the first free one of FILE.unsaved-2, -3 and so on. Standard error names it, and
   says why the save failed. The layout is only printed if that fails too. Either way the exit code
   is 1, unless a signal ended the program.
 - After a signal, keys that are still waiting are dropped, and the program has 30 seconds to finish.
-- An export replaces an earlier one without asking, and knows it by its row of headings. It never
-  replaces any other file that has something in it. `e` does nothing while a mount is carried,
-  and is refused while the layout has no file.
+- An export replaces an earlier one of its own kind without asking, and knows it by its whole row of
+  headings. It never replaces any other file that has something in it, such as a scan with a column
+  of counts added. `e` and `E` do nothing while a mount is carried, and are refused while the layout
+  has no file.
