@@ -48,7 +48,7 @@ A file that doesn't exist yet starts as an empty table, of 24 by 18 holes unless
 | `p` `m` `s` `t` | place a source of photon pairs, a mirror, a splitter or a slide |
 | `f` `g` `d` `k` | place a filter, glass, a detector or a beam block |
 | `r` `R`, `Space`, `x` | turn, carry or remove a mount |
-| `n` `c` `v` `l` | set its name, its color, its thickness or position, or a slide's travel |
+| `n` `c` `v` `l` | set its name, its color, its thickness or position, or its bandwidth or travel |
 | `*` | make a splitter or a detector the meeting point |
 | `a` `b` | compare a photon's next route, if it has several, up to 99. The choice is saved |
 | `w` | list the paths leg by leg, and where each beam ends |

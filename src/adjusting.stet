@@ -1,5 +1,7 @@
 // Changes to one mount's name and settings. Each returns the changed mount, or fails with why not.
-import ./mounts { Color, Filter, Glass, Mm, Mount, Name, Slide, Source, Thickness, Travel }
+import ./mounts {
+  Bandwidth, Color, Filter, Glass, Mm, Mount, Name, Nm, Slide, Source, Thickness, Travel,
+}
 
 pub data Rejected { reason: Text }
 
@@ -9,6 +11,7 @@ pub table Field | title: Str {
   thickness     | "Thickness in mm"
   position      | "Position in mm"
   travel        | "Travel in mm"
+  bandwidth     | "Bandwidth in nm"
 }
 
 // The field's present value, or none if this kind of mount doesn't have it.
@@ -19,6 +22,7 @@ pub fn value_of(mount: Mount, field: Field) -> Text? {
     (:thickness, :filter(filter)) => mounts.short(filter.thickness)
     (:position, :slide(slide)) => mounts.short(slide.position)
     (:travel, :slide(slide)) => mounts.short(slide.travel)
+    (:bandwidth, part) => mounts.short(try part.bandwidth())
     else => none
   }
 }
@@ -32,24 +36,34 @@ pub fn with_value(mount: Mount, field: Field, typed: Str) -> Mount {
     return Mount { ..mount, name }
   }
 
-  // An Austrian writes 12,7.
-  length = Mm.read(typed.trim().replace(",", "."))
-    else fail Rejected { reason: "Type a number with up to 3 decimals." }
   part: mounts.Part = match mount.part {
-    :splitter(_) => :splitter(Glass { thickness: as_thickness(length) })
-    :glass(_) => :glass(Glass { thickness: as_thickness(length) })
-    :filter(filter) => :filter(Filter { ..filter, thickness: as_thickness(length) })
-    :slide(slide) if field is :travel => :slide(with_travel(slide, length))
-    :slide(slide) => :slide(with_position(slide, length))
-    :source(_) | :mirror | :detector | :block => panic("these have no lengths")
+    :source(source) => :source(Source { ..source, bandwidth: read_bandwidth(typed) })
+    :splitter(_) => :splitter(Glass { thickness: read_thickness(typed) })
+    :glass(_) => :glass(Glass { thickness: read_thickness(typed) })
+    :filter(filter) if field is :bandwidth =>
+      :filter(Filter { ..filter, bandwidth: read_bandwidth(typed) })
+    :filter(filter) => :filter(Filter { ..filter, thickness: read_thickness(typed) })
+    :slide(slide) if field is :travel => :slide(with_travel(slide, read_number<Mm>(typed)))
+    :slide(slide) => :slide(with_position(slide, read_number<Mm>(typed)))
+    :mirror | :detector | :block => panic("these have no numbers to set")
   }
 
   Mount { ..mount, part }
 }
 
-fn as_thickness(length: Mm) -> Thickness {
-  Thickness.of(length)
+// An Austrian writes 12,7.
+fn read_number<D: Decimal>(typed: Str) -> D {
+  D.read(typed.trim().replace(",", "."))
+    else fail Rejected { reason: "Type a number with up to 3 decimals." }
+}
+
+fn read_thickness(typed: Str) -> Thickness {
+  Thickness.of(read_number<Mm>(typed))
     else fail Rejected { reason: "Glass is more than 0 and at most 25 mm thick." }
+}
+
+fn read_bandwidth(typed: Str) -> Bandwidth {
+  Bandwidth.of(read_number<Nm>(typed)) else fail Rejected { reason: "A bandwidth is 0.1 to 50 nm." }
 }
 
 fn with_travel(slide: Slide, length: Mm) -> Slide {

@@ -4,7 +4,8 @@ import ./beams { Beam }
 import ./grid { Angle, Column, Hole, Row, TableSize }
 import ./layout { Layout }
 import ./mounts {
-  Color, Filter, Glass, Mm, Mount, Name, Part, Position, Slide, Source, Thickness, Travel,
+  Bandwidth, Color, Filter, Glass, Mm, Mount, Name, Part, Position, Slide, Source, Thickness,
+  Travel,
 }
 import ./optics
 
@@ -12,6 +13,10 @@ pub const pair = Part.source(Source { a: :infrared, b: :infrared })
 pub const cube = Part.splitter(Glass { thickness: 10 })
 
 pub fn cube_of(thickness: Thickness) -> Part { :splitter(Glass { thickness }) }
+
+pub fn filter_of(bandwidth: Bandwidth) -> Part {
+  :filter(Filter { passes: :infrared, thickness: 3, bandwidth })
+}
 
 pub fn slide(travel: Travel, position: Position) -> Part { :slide(Slide { travel, position }) }
 

@@ -27,9 +27,30 @@ test "a number that's out of range leaves the question open" {
     ("tv50.001", "Its stops are at 0 and 50 mm."),
     ("tl24", "It stands at 25 mm."),
     ("tl601", "at most 600 mm"),
+    ("pl0.099", "A bandwidth is 0.1 to 50 nm."),
+    ("fl50.001", "A bandwidth is 0.1 to 50 nm."),
+    ("fl1.0001", "up to 3 decimals"),
   )
   var desk = Desk([])
   expect desk.press(keys + "\r").contains(complaint) and desk.app.prompt is not none
+}
+
+test "l sets the bandwidth of a source or a filter, which is undone like any edit" {
+  (key, settings) = each(("p", "A 810 nm, B 810 nm"), ("f", "810 nm, 3 mm thick"))
+  (typed, shown) = each(("0.1", "0.1"), ("36,085", "36.085"), ("50", "50"))
+  var desk = Desk([])
+  screen = desk.press(key)
+  expect screen.contains("{settings}, 10 nm wide") and screen.contains("l bandwidth")
+  expect desk.press("l").contains("Bandwidth in nm, now 10:")
+  expect desk.press("{typed}\r").contains("{settings}, {shown} nm wide")
+  expect desk.press("u").contains(", 10 nm wide") and desk.press("U").contains(", {shown} nm wide")
+}
+
+test "a bandwidth outlasts other edits, and is shown however long the line gets" {
+  var desk = Desk([])
+  screen = desk.press("fl12.345\rcv12.345\rnLongest_name\r")
+  expect screen.words().list().join(" ").contains("1550 nm, 12.345 mm thick, 12.345 nm wide")
+  expect desk.press("xpl3\rcC").contains("A 1550 nm, B 1550 nm, 3 nm wide")
 }
 
 test "a slide only grows where there's room" {
@@ -55,7 +76,7 @@ test "c and C change colors, and a new filter passes the beam that it's on" {
 
 test "a key for a setting that the mount lacks says so" {
   var desk = Desk([])
-  expect desk.press("mv").contains("M1 has no such setting.")
+  expect desk.press("m" + each("v", "l")).contains("M1 has no such setting.")
   expect desk.press("c").contains("M1 has no color.")
     and desk.press("+").contains("M1 isn't a slide.")
 }

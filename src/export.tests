@@ -48,6 +48,12 @@ test "each mount has its position, its angle and its screw holes" {
     ]
 }
 
+test "the settings of a source and of a filter end with the bandwidth" {
+  layout = table_with([bench.source(), mount("F2", 12, 5, 4, bench.filter_of(3))])
+  expect lines(layout).map(line => line.settings)
+    == ["A 810 nm, B 810 nm, 10 nm wide", "810 nm, 3 mm thick, 3 nm wide"]
+}
+
 test "every mount is listed, and no screw hole is listed twice" (seed: u16) {
   layout = bench.random_table(seed)
   exported = lines(layout)

@@ -7,7 +7,7 @@ r R        turn the mount counterclockwise or clockwise
 Space      pick the mount up, or put it down. Esc puts it back
 x  n       remove the mount, or rename it
 c C        change the color of a filter, or of photon A or B
-v  l       type a thickness or a slide's position; type its travel
+v  l       type a thickness or a position; a bandwidth or a travel
 + -        move a slide by 1 mm
 *          mark the meeting point, or which source to compare
 a b  A B   compare a photon's next longer route, or next shorter

@@ -20,11 +20,19 @@ pub table Color | nanometers: Int {
   telecom       | 1550
 }
 
-// The colors of a source's two photons.
-pub data Source { a: Color, b: Color }
+// Nanometers of wavelength, to the picometer.
+pub type Nm = Decimal(3)
+
+// The spread of wavelengths that a source sends out, or that a filter passes.
+pub type Bandwidth = Nm where 0.1 <= it <= 50
+
+const usual_bandwidth: Bandwidth = 10
+
+// `a` and `b` are the colors of a source's two photons.
+pub data Source { a: Color, b: Color, bandwidth: Bandwidth = usual_bandwidth }
 
 pub data Glass { thickness: Thickness }
-pub data Filter { passes: Color, thickness: Thickness }
+pub data Filter { passes: Color, thickness: Thickness, bandwidth: Bandwidth = usual_bandwidth }
 
 // Two mirrors on a stage. At position 0 they stand over the slide's front holes.
 pub data Slide { travel: Travel, position: Position }
@@ -65,9 +73,15 @@ pub table Part.kind(self) -> Kind {
   :block       => :block
 }
 
+pub table Part.bandwidth(self) -> Bandwidth? {
+  :source(source) => source.bandwidth
+  :filter(filter) => filter.bandwidth
+  :mirror or :splitter(_) or :glass(_) or :slide(_) or :detector or :block => none
+}
+
 // What the user can adjust on it, in words.
 pub fn Part.settings(self) -> Text {
-  match self {
+  text = match self {
     :source(source) => "A {source.a.nanometers} nm, B {source.b.nanometers} nm"
     :splitter(cube) => "{short(cube.thickness)} mm cube"
     :filter(filter) => "{filter.passes.nanometers} nm, {short(filter.thickness)} mm thick"
@@ -75,9 +89,11 @@ pub fn Part.settings(self) -> Text {
     :slide(slide) => "at {slide.position} of {short(slide.travel)} mm"
     :mirror | :detector | :block => ""
   }
+
+  if @bandwidth() is some(bandwidth) { "{text}, {short(bandwidth)} nm wide" } else { text }
 }
 
-pub fn short(length: Mm) -> Text { length.text().without_trailing_zeros() }
+pub fn short<D: Decimal>(number: D) -> Text { number.text().without_trailing_zeros() }
 
 // How many holes it covers, across its face and from front to back.
 fn Part.extent(self) -> (Int, Int) {

@@ -31,6 +31,20 @@ test "a plan reads back as it was saved" (seed: u16, numbers: RouteNumbers) {
   expect Plan.from_json(plan.to_json()) == plan
 }
 
+test "a bandwidth is saved" (bandwidth: mounts.Bandwidth) {
+  source = mount("S1", 3, 3, 0, :source(mounts.Source { a: :red, b: :red, bandwidth }))
+  plan = Plan(table_with([source, mount("F1", 5, 5, 0, bench.filter_of(bandwidth))]))
+  expect Plan.from_json(plan.to_json()) == plan
+}
+
+const older_file: Str = embed "../examples/hong-ou-mandel.json"
+
+test "an older file gets the usual values" {
+  expect not older_file.contains("bandwidth")
+  plan = Plan.from_json(older_file)
+  expect plan.layout.mounts.filter_map(one => one.part.bandwidth()) == [10, 10, 10]
+}
+
 fn complaint(from: Str, to: Str) -> Text {
   text = marked().to_json()
   expect text.contains(from)
@@ -49,5 +63,9 @@ test "a file that breaks a rule is refused, with the reason" {
   expect complaint(`turn": 8`, `turn": 9`).contains("can't face that way")
   expect complaint(`"a": 1`, `"a": 0`).contains("must be 1 to 99")
   expect complaint(`"b": 1`, `"b": 100`).contains("must be 1 to 99")
+  for bandwidth in ["0.099", "50.001"] {
+    expect complaint(`"bandwidth": 10.000`, `"bandwidth": ` + bandwidth).contains("0.1")
+  }
+
   expect complaint(`"rows"`, `"height": 1, "rows"`).contains("isn't known")
 }

@@ -40,12 +40,12 @@ fn marks(app: App) -> Marks {
   }
 }
 
-// A notice wraps, since it may have a long file name in it.
+// It wraps, since a notice may have a long file name in it, and a mount a long name and settings.
 fn status_line(app: App) {
   match app.notice {
     some(:done(text)) => ui.text(text, style: Style { color: :green, bold: true })
     some(:refused(text)) => ui.text(text, style: Style { color: :red, bold: true })
-    none => ui.label(describe_cursor(app), style: Style { bold: true })
+    none => ui.text(describe_cursor(app), style: Style { bold: true })
   }
 }
 
@@ -82,9 +82,9 @@ fn hints_here(app: App) -> List<Hint> {
   mount =
     app.selected() else return Kind.all.map(kind => ("{keys.placing_key(kind)}", "{kind.name}"))
   own: List<Hint> = match mount.part {
-    :source(_) => [("c C", "color A, B"), ("*", "use its pair")]
+    :source(_) => [("c C", "colors"), ("l", "bandwidth"), ("*", "use its pair")]
     :splitter(_) => [("v", "thickness"), ("*", "meet here")]
-    :filter(_) => [("c", "color"), ("v", "thickness")]
+    :filter(_) => [("c", "color"), ("v", "thickness"), ("l", "bandwidth")]
     :glass(_) => [("v", "thickness")]
     :slide(_) => [("+ -", "1 mm"), ("v", "position"), ("l", "travel")]
     :detector => [("*", "meet here")]
