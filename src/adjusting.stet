@@ -1,7 +1,9 @@
-// Changes to one mount's name and settings. Each returns the changed mount, or fails with why not.
+// Changes to one mount's name and settings, and the numbers that are typed for them or for the
+// plan. Each returns the new value, or fails with why not.
 import ./mounts {
   Bandwidth, Color, Filter, Glass, Mm, Mount, Name, Nm, Slide, Source, Thickness, Travel,
 }
+import ./plan { Tolerance }
 
 pub data Rejected { reason: Text }
 
@@ -64,6 +66,10 @@ fn read_thickness(typed: Str) -> Thickness {
 
 fn read_bandwidth(typed: Str) -> Bandwidth {
   Bandwidth.of(read_number<Nm>(typed)) else fail Rejected { reason: "A bandwidth is 0.1 to 50 nm." }
+}
+
+pub fn read_tolerance(typed: Str) -> Tolerance {
+  Tolerance.of(read_number<Mm>(typed)) else fail Rejected { reason: "A tolerance is 0 to 100 mm." }
 }
 
 fn with_travel(slide: Slide, length: Mm) -> Slide {

@@ -10,8 +10,10 @@ import ./plan { Plan, RouteNumbers, max_route_number }
 
 pub type Notice = done(Text) | refused(Text)
 
-// A question about the selected mount.
-pub data Prompt { field: Field, typed: Text = "", problem: Text? = none }
+// A field of the selected mount, or the plan's tolerance.
+pub type Question = field(Field) | tolerance
+
+pub data Prompt { question: Question, typed: Text = "", problem: Text? = none }
 
 // Something to read, over the table.
 pub type Page = help | report
@@ -228,20 +230,30 @@ pub fn App.ask(edit self, fields: [Field]) {
   mount = @selected() else return @refuse(no_mount)
   field = fields.first_where(each => adjusting.value_of(mount, each) is not none)
     else return @refuse("{mount.name} has no such setting.")
-  @prompt = Prompt { field }
+  @prompt = Prompt { question: :field(field) }
 }
+
+pub fn App.ask_tolerance(edit self) { @prompt = Prompt { question: :tolerance } }
 
 // An empty answer keeps the old value, and a bad one leaves the question open.
 pub fn App.answer(edit self) {
   prompt = @prompt.take() else return
   if prompt.typed.is_blank() { return }
-  mount = @selected() else panic("the cursor stays put while a prompt is open")
-  changed = adjusting.with_value(mount, prompt.field, prompt.typed) catch e {
-    @prompt = Prompt { ..prompt, problem: e.reason }
-    return
-  }
+  @set(prompt.question, prompt.typed) catch e { @prompt = Prompt { ..prompt, problem: e.reason } }
+}
 
-  @change_selected(changed)
+fn App.set(edit self, question: Question, typed: Str) {
+  match question {
+    :field(field) => {
+      mount = @selected() else panic("the cursor stays put while a prompt is open")
+      @change_selected(adjusting.with_value(mount, field, typed))
+    }
+    :tolerance => {
+      var changed = copy @plan.value
+      changed.tolerance = adjusting.read_tolerance(typed)
+      @commit(changed)
+    }
+  }
 }
 
 // Makes the selected mount the source or the meeting point.

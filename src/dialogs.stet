@@ -2,14 +2,15 @@
 import extra/term_ui as ui
 import extra/tui { Style }
 import ./adjusting
-import ./app { App }
+import ./app { App, Question }
 import ./glyphs
+import ./mounts
 import ./report
 
 const help: Str = embed "help.txt"
 
 pub fn show(edit app: App) {
-  if app.prompt is not none { prompt_dialog(edit app) }
+  if app.prompt?.question is some(question) { prompt_dialog(edit app, question) }
   page = app.page else return
   title = if page is :help { "Keys" } else { "Paths and beams" }
   ui.dialog(page.name, "{title} (Esc closes)", width: :fill, height: :fill, () => {
@@ -31,12 +32,20 @@ fn report_list(app: App) {
   })
 }
 
-fn prompt_dialog(edit app: App) {
+// The dialog's title, and the line above its input.
+fn describe(app: App, question: Question) -> (Text, Text) {
+  :field(field) =
+    question else return ("Layout", "Tolerance in mm, now {mounts.short(app.plan.tolerance)}:")
   mount = app.selected() else panic("the cursor stays put while a prompt is open")
-  ui.dialog("prompt", mount.name, width: :fixed(58), () => {
+  present = adjusting.value_of(mount, field) else panic("it's only asked for what it has")
+  ("{mount.name}", "{field.title}, now {present}:")
+}
+
+fn prompt_dialog(edit app: App, question: Question) {
+  (title, label) = describe(app, question)
+  ui.dialog("prompt", title, width: :fixed(58), () => {
     edit prompt = app.prompt else return
-    present = adjusting.value_of(mount, prompt.field) else panic("it's only asked for what it has")
-    ui.label("{prompt.field.title}, now {present}:")
+    ui.label(label)
     is_entered = ui.text_input("value", edit prompt.typed)
     if prompt.problem is some(problem) { ui.text(problem, style: Style { color: :red }) }
     ui.label("Enter sets it, and Esc leaves it.", style: glyphs.faint)

@@ -30,6 +30,8 @@ test "a number that's out of range leaves the question open" {
     ("pl0.099", "A bandwidth is 0.1 to 50 nm."),
     ("fl50.001", "A bandwidth is 0.1 to 50 nm."),
     ("fl1.0001", "up to 3 decimals"),
+    ("o100.001", "A tolerance is 0 to 100 mm."),
+    ("o-0.001", "A tolerance is 0 to 100 mm."),
   )
   var desk = Desk([])
   expect desk.press(keys + "\r").contains(complaint) and desk.app.prompt is not none
@@ -51,6 +53,19 @@ test "a bandwidth outlasts other edits, and is shown however long the line gets"
   screen = desk.press("fl12.345\rcv12.345\rnLongest_name\r")
   expect screen.words().list().join(" ").contains("1550 nm, 12.345 mm thick, 12.345 nm wide")
   expect desk.press("xpl3\rcC").contains("A 1550 nm, B 1550 nm, 3 nm wide")
+}
+
+test "o sets the tolerance wherever the cursor is, and it's undone like any edit" {
+  (typed, shown) = each(("0", "0"), ("0,5", "0.5"), ("100", "100"))
+  var desk = Desk([])
+  expect desk.press(each("o", "mo")).contains("Tolerance in mm, now 2:")
+  expect desk.press("{typed}\ro").contains("now {shown}:")
+  expect desk.press("\ruo").contains("now 2:") and desk.press("\rUo").contains("now {shown}:")
+}
+
+test "o does nothing while a mount is carried" {
+  var desk = Desk([])
+  expect desk.press("m o5\r").contains("M1: mirror") and desk.app.plan.tolerance == 2
 }
 
 test "a slide only grows where there's room" {

@@ -1,15 +1,20 @@
-// What a file holds: a layout, the two mounts between which paths are compared, and by which
-// routes.
+// What a file holds: a layout, how exactly it's built, the two mounts between which paths are
+// compared, and by which routes.
 import json { Json }
 import ./grid { TableSize }
 import ./layout { Layout }
-import ./mounts { Mount, Name, Part }
+import ./mounts { Mm, Mount, Name, Part }
 
 pub const max_route_number = 99
 pub type RouteNumber = Int where 1 <= it <= max_route_number
 
 // Which of each photon's routes to compare.
 pub data RouteNumbers { a: RouteNumber = 1, b: RouteNumber = 1 }
+
+// How far the difference between the paths may be off, once the table is built.
+pub type Tolerance = Mm where 0 <= it <= 100
+
+const usual_tolerance: Tolerance = 2
 
 // `source` and `meeting` are the names of the mounts that the user has marked. A file whose mark
 // named no such mount would be refused, so no plan may have one.
@@ -18,6 +23,7 @@ pub type Plan {
   pub readonly source: Name? = none,
   pub readonly meeting: Name? = none,
   pub route_numbers: RouteNumbers = RouteNumbers {},
+  pub tolerance: Tolerance = usual_tolerance,
 }
   claim @source is none
     or any mount in @layout.mounts { @source == mount.name and is_source(mount.part) }
@@ -130,6 +136,7 @@ data Saved {
   source: Name? = none,
   meeting: Name? = none,
   routes: RouteNumbers = RouteNumbers {},
+  tolerance: Tolerance = usual_tolerance,
   mounts: List<Mount>,
 }
 
@@ -141,6 +148,7 @@ pub fn Plan.to_json(self) -> Text {
     source: @source,
     meeting: @meeting,
     routes: @route_numbers,
+    tolerance: @tolerance,
     mounts: @layout.mounts,
   }
 
@@ -169,5 +177,11 @@ pub fn Plan.from_json(bytes: [u8]) -> Plan {
     fail Invalid { reason: "no splitter or detector is called {name}" }
   }
 
-  Plan { layout, source: saved.source, meeting: saved.meeting, route_numbers: saved.routes }
+  Plan {
+    layout,
+    source: saved.source,
+    meeting: saved.meeting,
+    route_numbers: saved.routes,
+    tolerance: saved.tolerance,
+  }
 }

@@ -24,9 +24,10 @@ test "a new mount doesn't inherit the mark of a removed one with its name" {
   expect plan.meeting_index() is none and plan.source_index() == 0
 }
 
-test "a plan reads back as it was saved" (seed: u16, numbers: RouteNumbers) {
+test "a plan reads back as it was saved" (seed: u16, numbers: RouteNumbers, tolerance: Tolerance) {
   var plan = Plan(bench.random_table(seed))
   plan.route_numbers = numbers
+  plan.tolerance = tolerance
   _ = plan.mark(seed % plan.layout.mounts.size)
   expect Plan.from_json(plan.to_json()) == plan
 }
@@ -40,9 +41,10 @@ test "a bandwidth is saved" (bandwidth: mounts.Bandwidth) {
 const older_file: Str = embed "../examples/hong-ou-mandel.json"
 
 test "an older file gets the usual values" {
-  expect not older_file.contains("bandwidth")
+  expect not older_file.contains("bandwidth") and not older_file.contains("tolerance")
   plan = Plan.from_json(older_file)
   expect plan.layout.mounts.filter_map(one => one.part.bandwidth()) == [10, 10, 10]
+  expect plan.tolerance == 2
 }
 
 fn complaint(from: Str, to: Str) -> Text {
@@ -65,6 +67,10 @@ test "a file that breaks a rule is refused, with the reason" {
   expect complaint(`"b": 1`, `"b": 100`).contains("must be 1 to 99")
   for bandwidth in ["0.099", "50.001"] {
     expect complaint(`"bandwidth": 10.000`, `"bandwidth": ` + bandwidth).contains("0.1")
+  }
+
+  for tolerance in ["-0.001", "100.001"] {
+    expect complaint(`"tolerance": 2.000`, `"tolerance": ` + tolerance).contains("100")
   }
 
   expect complaint(`"rows"`, `"height": 1, "rows"`).contains("isn't known")

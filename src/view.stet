@@ -66,9 +66,10 @@ type Hint = (Text, Text)
 
 const general_hints: List<Hint> = [
   ("?", "help"),
-  ("Tab", "next mount"),
-  ("a b", "next route"),
+  ("Tab", "next"),
+  ("a b", "route"),
   ("w", "beams"),
+  ("o", "tol."),
   ("u", "undo"),
   ("e", "export"),
   ("q", "quit"),
