@@ -7,6 +7,7 @@ import ./light { Light }
 import ./mounts { Kind, Mm, Mount, Slide }
 import ./placing
 import ./plan { Plan, RouteNumbers, max_route_number }
+import ./scan { Scan }
 
 pub type Notice = done(Text) | refused(Text)
 
@@ -16,7 +17,7 @@ pub type Question = field(Field) | tolerance
 pub data Prompt { question: Question, typed: Text = "", problem: Text? = none }
 
 // Something to read, over the table.
-pub type Page = help | report
+pub type Page = help | report | scan
 
 // A mount that's being carried. `index` is its place in the layout, or none if it's new. The plan
 // doesn't change until it's put down.
@@ -314,3 +315,6 @@ pub fn App.match_paths(edit self) {
     @refuse("The paths aren't matchable.")
   }
 }
+
+// It's worked out whenever it's wanted, so it can't lag behind the table that's shown.
+pub fn App.scan(self) -> Scan { scan.find(@light.value, @comparison.value, @plan.tolerance) }

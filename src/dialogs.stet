@@ -12,11 +12,17 @@ const help: Str = embed "help.txt"
 pub fn show(edit app: App) {
   if app.prompt?.question is some(question) { prompt_dialog(edit app, question) }
   page = app.page else return
-  title = if page is :help { "Keys" } else { "Paths and beams" }
+  title = match page {
+    :help => "Keys"
+    :report => "Paths and beams"
+    :scan => "Scan for the dip"
+  }
+
   ui.dialog(page.name, "{title} (Esc closes)", width: :fill, height: :fill, () => {
     match page {
       :help => ui.scroll("help", () => ui.text(help))
       :report => report_list(app)
+      :scan => scan_page(app)
     }
 
     if ui.is_pressed(:escape) or ui.is_pressed(:char('q')) { app.page = none }
@@ -30,6 +36,13 @@ fn report_list(app: App) {
     color: tui.Color = if report.is_flagged(app.light.value, line) { :red } else { :usual }
     ui.label(report.text(app.light.value, line), style: Style { color, bold: line is :heading(_) })
   })
+}
+
+fn scan_page(app: App) {
+  warning = Style { color: :red, bold: true }
+  scan = app.scan() catch none_found { return ui.text(none_found.reason(), style: warning) }
+  for line in scan.lines() { ui.text(line) }
+  for line in scan.warnings() { ui.text(line, style: warning) }
 }
 
 // The dialog's title, and the line above its input.

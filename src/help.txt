@@ -13,7 +13,7 @@ v  l       type a thickness or a position; a bandwidth or a travel
 a b  A B   compare a photon's next longer route, or next shorter
 =          move the slide so that the paths match
 w          list the paths leg by leg, and where each beam ends
-o          type the tolerance: how far the built paths may be off
+i  o       plan the scan for the dip; type the table's tolerance
 u U        undo or redo
 e  q       export the hole positions; quit. Changes save themselves
 

@@ -39,6 +39,7 @@ pub fn handle(edit app: App) {
   if ui.is_pressed(:char('R')) { app.turn(is_clockwise: true) }
   if ui.is_pressed(:char('?')) { app.page = :help }
   if ui.is_pressed(:char('w')) { app.page = :report }
+  if ui.is_pressed(:char('i')) { app.page = :scan }
   if ui.is_pressed(:char('q')) { ui.quit() }
   if app.held is none { handle_empty_handed(edit app) } else { handle_carrying(edit app) }
 }

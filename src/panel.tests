@@ -3,7 +3,7 @@ import ./bench { hong_ou_mandel, mount, slide }
 import ./mounts { Mount, Part, Source }
 import ./plan { Plan }
 import ./routes { Leg, Route }
-import ./typing { Desk, down, left, right, up }
+import ./typing { Desk, down, left, right, up, with_example }
 
 // Marks the last mount as the meeting point.
 fn meeting_at_last(mounts: [Mount]) -> Desk {
@@ -207,14 +207,7 @@ test "the compared routes are drawn heavy" {
   expect screen.contains("A→━━") and screen.contains("!───")
 }
 
-const example: Str = embed "../examples/hong-ou-mandel.json"
 const readme: Str = embed "../README.md"
-
-fn with_example() -> Desk {
-  var desk = Desk([])
-  desk.app = App(Plan.from_json(example) catch invalid { panic("{invalid.reason}") })
-  desk
-}
 
 test "the example is matched as the README says" {
   var desk = with_example()
@@ -241,13 +234,6 @@ test "in the example each detector sees both photons, and no light goes anywhere
   (detector, from_last) = each(("D2", 1), ("D1", 3))
   desk.press("\t" + "\x1b[Z".repeat(from_last) + "*")
   expect desk.panel("").starts_with("S1 to {detector}, in mm A B route 1 1 ")
-}
-
-// Takes the cursor to a hole, and with it any mount that's in hand.
-fn Desk.go_to(edit self, column: Int, row: Int) {
-  (across, back) = (column - @app.cursor.column, row - @app.cursor.row)
-  @press((if across < 0 { left } else { right }).repeat(across.abs()))
-  @press((if back < 0 { down } else { up }).repeat(back.abs()))
 }
 
 test "it warns of a meeting splitter that's turned the wrong way, and the verdict stays" {

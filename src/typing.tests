@@ -28,3 +28,18 @@ pub fn Desk.press(edit self, keys: Str) -> ignorable Text {
 pub fn Desk.frame(edit self) -> tui.Frame {
   @session.render((edit provider) => with ui.View = edit provider { view.show(edit @app) })
 }
+
+// Takes the cursor to a hole, and with it any mount that's in hand.
+pub fn Desk.go_to(edit self, column: Int, row: Int) {
+  (across, back) = (column - @app.cursor.column, row - @app.cursor.row)
+  @press((if across < 0 { left } else { right }).repeat(across.abs()))
+  @press((if back < 0 { down } else { up }).repeat(back.abs()))
+}
+
+const example: Str = embed "../examples/hong-ou-mandel.json"
+
+pub fn with_example() -> Desk {
+  var desk = Desk([])
+  desk.app = App(Plan.from_json(example) catch invalid { panic("{invalid.reason}") })
+  desk
+}

@@ -69,6 +69,7 @@ const general_hints: List<Hint> = [
   ("Tab", "next"),
   ("a b", "route"),
   ("w", "beams"),
+  ("i", "scan"),
   ("o", "tol."),
   ("u", "undo"),
   ("e", "export"),

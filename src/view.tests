@@ -151,3 +151,9 @@ test "a beam crosses a hole beside a large cube, and the cube has one screw" {
   expect desk.app.light.describe(0) == "810 nm from 3,10 → LEAVES THE TABLE at 24,10"
   expect desk.app.plan.layout.mounts[1].screws() == [(6, 11)]
 }
+
+test "the hints give each key in full, at 80 columns" {
+  var desk = Desk([])
+  expect desk.press("").contains("i scan  o tol.  u undo  e export  q quit")
+  expect desk.press("p").contains("l bandwidth  * use its pair")
+}

@@ -1,0 +1,171 @@
+import ./typing { Desk, right, with_example }
+
+// The lines on the scan's page.
+fn Desk.page(edit self) -> List<Text> {
+  lines = @press("i")
+    .lines()
+    .filter_map(
+      line => line.split_text("│")
+        .list()
+        .first_where(part => part.trim().ends_with(".") and part.char_count() > 60)
+    )
+  @press("\x1b")
+  lines.map(line => "{line.trim()}")
+}
+
+fn Desk.press_at(edit self, column: Int, row: Int, keys: Str) -> ignorable Text {
+  @go_to(column, row)
+  @press(keys)
+}
+
+fn Desk.carry(edit self, from: (Int, Int), to: (Int, Int)) {
+  @press_at(from.0, from.1, " ")
+  @press_at(to.0, to.1, " ")
+}
+
+const usual_page: List<Text> = [
+  "Count coincidences between D1 and D2.",
+  "Bandwidth 10 nm. Tolerance 2 mm.",
+  "The dip is 14.4 µm wide in T1's travel.",
+  "Scan T1 from 64.102 to 66.160 mm: 687 positions, 3 µm apart.",
+]
+
+const page_for_3_nm: List<Text> = [
+  "Count coincidences between D1 and D2.",
+  "Bandwidth 3 nm. Tolerance 2 mm.",
+  "The dip is 48.1 µm wide in T1's travel.",
+  "Scan T1 from 64.027 to 66.235 mm: 185 positions, 12 µm apart.",
+]
+
+test "i gives the example's scan, moves nothing, and gives the same after =" {
+  var desk = with_example()
+  before = desk.app.plan
+  expect desk.page() == usual_page and desk.app.plan == before
+  expect desk.press("=").contains("MATCHED") and desk.page() == usual_page
+}
+
+test "the page takes the keys until Esc or q closes it" {
+  var desk = with_example()
+  expect desk.press("im").contains("Scan T1")
+  expect desk.press(each("\x1b", "q")).contains("Hole 3,9") and not desk.session.has_quit()
+}
+
+test "the narrowest bandwidth counts, in the source, on either route or before either detector" {
+  // S1, F1, F2, and a new filter on each route. With one on both, the match stays where it was.
+  (column, row) = each((3, 15), (9, 7), (12, 5), (5, 15), (5, 14))
+  var desk = with_example()
+  for each_row in [15, 14] { desk.press_at(5, each_row, "f") }
+  desk.press_at(column, row, "l3\r")
+  expect desk.page() == page_for_3_nm
+}
+
+test "a filter or a source that the compared light doesn't pass has no effect" {
+  var desk = with_example()
+  expect desk.press_at(22, 3, each("f", "p") + "l1\r").contains(", 1 nm wide")
+  expect desk.page() == usual_page
+}
+
+test "a smaller tolerance shortens the scan, until it's undone" {
+  var desk = with_example()
+  desk.press_at(12, 5, "l3\r")
+  expect desk.page() == page_for_3_nm
+  desk.press("o0,5\r")
+  expect desk.page()[1..] == [
+    "Bandwidth 3 nm. Tolerance 0.5 mm.",
+    "The dip is 48.1 µm wide in T1's travel.",
+    "Scan T1 from 64.783 to 65.479 mm: 59 positions, 12 µm apart.",
+  ]
+
+  desk.press("u")
+  expect desk.page() == page_for_3_nm
+}
+
+test "a scan is cut short at each stop that it would pass, front first" {
+  var desk = with_example()
+  expect desk.press_at(12, 13, "l65.5\r").contains("MATCHABLE")
+  expect desk.page()[3..] == [
+    "Scan T1 from 64.102 to 65.500 mm: 467 positions, 3 µm apart.",
+    "CUT SHORT by 0.660 mm at the back stop.",
+  ]
+
+  desk.press("l50\r")
+  expect desk.page() == ["No slide can match the paths."]
+
+  // With 100 mm more in B's path, the match is at 15.131 mm.
+  desk.carry((8, 13), (6, 13))
+  desk.carry((8, 10), (6, 10))
+  desk.press("o100\r")
+  expect desk.page()[3..] == [
+    "Scan T1 from 0.002 to 50.000 mm: 16667 positions, 3 µm apart.",
+    "CUT SHORT by 34.900 mm at the front stop.",
+    "CUT SHORT by 15.162 mm at the back stop.",
+  ]
+}
+
+// B goes through T1, back from M3, and through T1 again.
+fn with_double_pass() -> Desk {
+  var desk = with_example()
+  desk.carry((18, 15), (24, 15))
+  desk.carry((18, 7), (24, 7))
+  desk.carry((8, 10), (6, 10))
+  expect desk.press_at(8, 13, "rr").contains("facing 0°")
+  expect desk.press_at(6, 14, "sRRRR").contains("facing 315°, 12.7 mm cube")
+  desk
+}
+
+test "a slide that's passed twice is scanned over half the travel" {
+  var desk = with_double_pass()
+  expect desk.press("").contains("16.724 mm")
+  expect desk.page()[2..] == [
+    "The dip is 7.2 µm wide in T1's travel.",
+    "Scan T1 from 16.209 to 17.239 mm: 1031 positions, 1 µm apart.",
+  ]
+}
+
+const not_met: Str = "A and B must both reach the meeting point."
+const not_together: Str = "A and B must enter a splitter by two faces, and leave it together."
+const no_detectors: Str = "Each way out of BS1 needs its own detector."
+
+test "with no scan, the page gives the first reason that applies" {
+  (column, row, keys, reason) = each(
+    (18, 15, "x", not_met),  // M1
+    (3, 15, "x", not_met),   // S1
+    (12, 7, "x", not_met),   // BS1
+    (12, 7, "RR", not_together),
+    (12, 3, "*", not_together),  // D2
+    (3, 15, "cccc", "A and B differ in color."),
+    (9, 7, "cccc", no_detectors),  // F1
+    (12, 5, "xs", no_detectors),   // F2
+    (12, 5, "xs*", not_together),
+  )
+  var desk = with_example()
+
+  // Each comes before the reason that the slide is too short.
+  if each(false, true) { desk.press_at(12, 13, "l50\r") }
+  desk.press_at(column, row, keys)
+  expect desk.page() == [reason]
+}
+
+test "a step of one micrometer is the least" {
+  var desk = with_example()
+  holes = [(3, 15), (9, 7), (12, 5)]
+  for (column, row) in holes { desk.press_at(column, row, "l36.085\r") }
+  expect desk.page()[1..] == [
+    "Bandwidth 36.085 nm. Tolerance 2 mm.",
+    "The dip is 4.0 µm wide in T1's travel.",
+    "Scan T1 from 64.122 to 66.140 mm: 2019 positions, 1 µm apart.",
+  ]
+
+  for (column, row) in holes { desk.press_at(column, row, "l36.086\r") }
+  expect desk.page() == ["The dip is too narrow to scan. Narrow the bandwidth."]
+  desk.press_at(12, 13, "l50\r")
+  expect desk.page() == ["No slide can match the paths."]
+}
+
+test "while a mount is carried, the page is about the table that's shown" {
+  var desk = with_example()
+  desk.press_at(18, 15, " {right}")
+  expect desk.page() == [not_met]
+  desk.press("\x1b")
+  expect desk.page() == usual_page
+}
