@@ -49,8 +49,11 @@ fn save(path: Path, edit state: State) {
 fn holds_other_work(path: Path) -> Bool {
   stat = io.stat(path) else return false
   if stat.kind is not :file or stat.size == 0 { return false }
-  start = io.open(path).read_exact(0, export.first_row.size) else return true
-  start != export.first_row.bytes
+
+  // One more byte tells whether the row ends there, or the user has added a column to it.
+  start = io.open(path).read_exact(0, min(stat.size, export.first_row.size + 1)) else return true
+  rest = start.strip_prefix(export.first_row) else return true
+  rest is not [] | ['\r'] | ['\n']
 }
 
 // While a mount is carried, the screen shows holes that the plan doesn't have yet.

@@ -352,7 +352,7 @@ test "an export doesn't replace another table's layout" with scenarios {
 }
 
 // What may already be there under the export's name.
-type Occupant = earlier_export | layout | damaged_layout | notes(Text)
+type Occupant = earlier_export | with_added_column | layout | damaged_layout | notes(Text)
 
 test "an export replaces an earlier export or an empty file, and nothing else" (
   seed: u8,
@@ -361,6 +361,7 @@ test "an export replaces an earlier export or an empty file, and nothing else" (
   plan = Plan(bench.random_table(seed))
   contents = match occupant {
     :earlier_export => export.to_csv(plan.layout)
+    :with_added_column => export.to_csv(plan.layout).replace("\r\n", ",ordered\r\n")
     :layout => plan.to_json()
     :damaged_layout => copy plan.to_json().first_bytes(seed)
     :notes(text) => copy text
