@@ -53,6 +53,7 @@ A file that doesn't exist yet starts as an empty table, of 24 by 18 holes unless
 | `a` `b` | compare a photon's next route, if it has several, up to 99. The choice is saved |
 | `w` | list the paths leg by leg, and where each beam ends |
 | `i` | plan the scan that finds the dip |
+| `e` `E` | export the hole positions, or the scan |
 | `o` | set the tolerance, which is how far the built paths' difference may be off |
 | `u` `U`, `?` | undo and redo, and all the keys |
 

@@ -9,7 +9,7 @@ import ./placing
 import ./plan { Plan, RouteNumbers, max_route_number }
 import ./scan { Scan }
 
-pub type Notice = done(Text) | refused(Text)
+pub type Notice = done(Text) | warned(Text) | refused(Text)
 
 // A field of the selected mount, or the plan's tolerance.
 pub type Question = field(Field) | tolerance

@@ -40,7 +40,7 @@ fn report_list(app: App) {
 
 fn scan_page(app: App) {
   warning = Style { color: :red, bold: true }
-  scan = app.scan() catch none_found { return ui.text(none_found.reason(), style: warning) }
+  scan = app.scan() catch no_scan { return ui.text(no_scan.reason(), style: warning) }
   for line in scan.lines() { ui.text(line) }
   for line in scan.warnings() { ui.text(line, style: warning) }
 }

@@ -1,19 +1,33 @@
-// The layout as a list to build from, with a row for each mount.
+// The sheets to take to the table: a list of mounts to build from, and the positions of a scan.
 import csv
 import ./grid
 import ./layout { Layout }
+import ./lengths
+import ./scan { Scan }
 
-const headings: List<Text> = [
+const hole_headings: List<Text> = [
   "name", "kind", "column", "row", "x_mm", "y_mm", "facing_degrees", "screw_holes", "settings",
 ]
 
-// How every export begins.
-pub const first_row: Text = headings.join(",")
+const scan_headings: List<Text> = ["position_mm", "b_later_ps"]
+
+pub table Sheet | description: Str {
+  holes         | "an earlier export"
+  scan          | "an earlier scan"
+}
+
+// How every export of that kind begins.
+pub fn Sheet.first_row(self) -> Text {
+  match self {
+    :holes => hole_headings.join(",")
+    :scan => scan_headings.join(",")
+  }
+}
 
 // Millimeters are measured from hole 1,1.
 pub fn to_csv(layout: Layout) -> Text {
   var sheet = csv.Writer.for_people(',')
-  sheet.write_row(headings)
+  sheet.write_row(hole_headings)
   for mount in layout.mounts {
     sheet.write_row([
       "{mount.name}",
@@ -26,6 +40,23 @@ pub fn to_csv(layout: Layout) -> Text {
       mount.screws().map(((column, row)) => "({column},{row})").join(" "),
       mount.part.settings(),
     ])
+  }
+
+  sheet.take_text()
+}
+
+// A Decimal, since a float that's just under 0 would be written as -0.000.
+type Picoseconds = Decimal(3)
+
+pub fn scan_to_csv(scan: Scan) -> Text {
+  // Every cell is a number, and a sheet for people would quote the rows that have a minus sign.
+  var sheet = csv.Writer.for_programs(',')
+  sheet.write_row(scan_headings)
+  for index in 0..scan.sweep.count() {
+    position = scan.sweep.position(index)
+    delay = Picoseconds.from_float(lengths.in_picoseconds(scan.gap_at(position)), :half_even)
+      else panic("a scan's delays are under a nanosecond")
+    sheet.write_row(["{position}", "{delay}"])
   }
 
   sheet.take_text()

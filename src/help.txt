@@ -15,7 +15,7 @@ a b  A B   compare a photon's next longer route, or next shorter
 w          list the paths leg by leg, and where each beam ends
 i  o       plan the scan for the dip; type the table's tolerance
 u U        undo or redo
-e  q       export the hole positions; quit. Changes save themselves
+e E  q     export the holes, or the scan; quit. Changes save themselves
 
 ! is where a beam leaves the table, and ∞ where it closes a loop.
 A mirror's solid side is its back. The compared paths are heavy.

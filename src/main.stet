@@ -10,7 +10,7 @@ import tasks
 import terminal
 import extra/term_ui as ui
 import ./app { App, Notice }
-import ./export
+import ./export { Sheet }
 import ./grid { Column, Row, TableSize }
 import ./storage { PlanFile }
 import ./view
@@ -19,11 +19,14 @@ import ./view
 data Options {
   file: cli.File,
   export: cli.File?,     // where the e key writes the hole positions, in place of holes.csv
+  scan: cli.File?,       // where the E key writes the scan, in place of scan.csv
   columns: Column = 24,  // holes from left to right, if FILE is new
   rows: Row = 18,        // holes from front to back, if FILE is new
 }
 
-Options is cli.Cli { file as "FILE", export as "--export CSV" }
+Options is cli.Cli {
+  file as "FILE", export as "--export CSV", scan as "--scan CSV"
+}
 
 // How long the program has to finish after a signal such as SIGTERM. One edit of a full table
 // can take several seconds on a high route, and has to end before the work can be saved.
@@ -31,7 +34,13 @@ const time_to_stop = 30s
 
 const save_interval = 250ms
 
-claim never uses files except [files.read, storage.PlanFile.save, storage.save_copy, export_holes]
+claim never uses files except [
+  files.read,
+  storage.PlanFile.save,
+  storage.save_copy,
+  export_holes,
+  export_scan,
+]
 
 type State { app: App, file: PlanFile }
 
@@ -45,15 +54,35 @@ fn save(path: Path, edit state: State) {
   state.app.save_problem = none
 }
 
-// Whether there's a file that holds anything but an export, such as another table's layout.
-fn holds_other_work(path: Path) -> Bool {
+// Whether there's a file that holds anything but an export of this kind, such as another table's
+// layout.
+fn holds_other_work(path: Path, sheet: Sheet) -> Bool {
   stat = io.stat(path) else return false
   if stat.kind is not :file or stat.size == 0 { return false }
 
   // One more byte tells whether the row ends there, or the user has added a column to it.
-  start = io.open(path).read_exact(0, min(stat.size, export.first_row.size + 1)) else return true
-  rest = start.strip_prefix(export.first_row) else return true
+  first_row = sheet.first_row()
+  start = io.open(path).read_exact(0, min(stat.size, first_row.size + 1)) else return true
+  rest = start.strip_prefix(first_row) else return true
   rest is not [] | ['\r'] | ['\n']
+}
+
+// Returns why it wasn't written, or none if it was.
+fn write_export(options: Options, sheet: Sheet, path: Path, contents: Str) -> Text? {
+  {
+    // Until the layout's file exists, there's no telling whether the two names are one file.
+    if not io.exists(options.file.path()) { return "nothing is saved yet." }
+    if io.is_same_file(path, options.file.path()) { return "that would overwrite the layout." }
+    if holds_other_work(path, sheet) {
+      return "{path.display()} isn't {sheet.description}. Move it away first."
+    }
+
+    io.save(path, contents)
+  } catch e {
+    return "{e.unquoted()}"
+  }
+
+  none
 }
 
 // While a mount is carried, the screen shows holes that the plan doesn't have yet.
@@ -66,31 +95,46 @@ fn export_holes(options: Options, app: App) -> Notice {
     contents == export.to_csv(app.light.layout).bytes
       and last io.is_same_file(target, own) returned false
       and own == options.file.path()
-      and last holds_other_work(target) returned false
+      and last holds_other_work(target, :holes) returned false
   }
 
   layout = app.plan.layout
   path: Path = options.export?.path() else "holes.csv"
-  {
-    // Until the layout's file exists, there's no telling whether the two names are one file.
-    if not io.exists(options.file.path()) { return :refused("Not exported: nothing is saved yet.") }
-    if io.is_same_file(path, options.file.path()) {
-      return :refused("Not exported: that would overwrite the layout.")
-    }
-
-    if holds_other_work(path) {
-      return :refused("Not exported: {path.display()} isn't an earlier export. Move it away first.")
-    }
-
-    io.save(path, export.to_csv(layout))
-  } catch e {
-    return :refused("Not exported: {e.unquoted()}")
+  if write_export(options, :holes, path, export.to_csv(layout)) is some(reason) {
+    return :refused("Not exported: {reason}")
   }
 
   :done("Exported {layout.mounts.size.with_noun("mount", "mounts")} to {path.display()}.")
 }
 
-// The view, and the two things that it leaves to this module because they need files.
+fn export_scan(options: Options, app: App) -> Notice {
+  proved require app.held is none
+
+  // What's written is the scan on the page, under the same rules as the holes.
+  claim never uses files except [files.read, io.save]
+  claim before io.save(target, contents) {
+    app.scan() returns scan
+      and contents == export.scan_to_csv(scan).bytes
+      and last io.is_same_file(target, own) returned false
+      and own == options.file.path()
+      and last holds_other_work(target, :scan) returned false
+  }
+
+  scan = app.scan() catch no_scan { return :refused("Not exported: {no_scan.reason()}") }
+  path: Path = options.scan?.path() else "scan.csv"
+  if write_export(options, :scan, path, export.scan_to_csv(scan)) is some(reason) {
+    return :refused("Not exported: {reason}")
+  }
+
+  text = "Exported {scan.counted()} to {path.display()}."
+  if scan.sweep.is_cut_short() {
+    :warned("{text} {scan.warnings().join(" ")}")
+  } else {
+    :done(text)
+  }
+}
+
+// The view, and the saving and exporting that it leaves to this module because they need files.
 fn show(options: Options, edit state: State) {
   // After a signal, keys that have piled up would use the time that the last save needs.
   if not tasks.yield_now() { return }
@@ -103,6 +147,11 @@ fn show(options: Options, edit state: State) {
   if state.app.held is none and ui.is_pressed(:char('e')) {
     save(options.file.path(), edit state)
     state.app.notice = export_holes(options, state.app)
+  }
+
+  if state.app.held is none and ui.is_pressed(:char('E')) {
+    save(options.file.path(), edit state)
+    state.app.notice = export_scan(options, state.app)
   }
 }
 

@@ -467,3 +467,131 @@ test "route 99 is saved within a moment, and a file with 100 or 0 is refused" wi
     for number in ["100", "0"] { expect_refusal(saved.replace("99", number), `"routes.a"`) }
   })
 }
+
+fn start_example(arguments: Str = "") -> HostProcess {
+  write_file("lab.json", example)
+  start("lab.json {arguments}".trim())
+}
+
+// Goes from a hole with no mount to the example's mount with this name.
+fn tab_to(name: Str) -> Text {
+  "\t".repeat(1 + (names_in(example).find(name) else panic("the example has no {name}")))
+}
+
+fn rows_in(name: Str) -> List<Text> {
+  (read_file(name) else panic("there's no {name}")).lines().map(line => "{line}")
+}
+
+test "E writes the scan, and leaves the layout as it is" with scenarios {
+  (arguments, name) = each(("", "scan.csv"), ("--scan dip.csv", "dip.csv"))
+  on_machine(() => {
+    process = start_example(arguments)
+    press(process, "E", "Exported 687 positions to {name}.")
+    expect not screen(process).contains("CUT SHORT")
+    rows = rows_in(name)
+    expect rows.size == 688
+      and [0, 1, 344, 687].map(at => rows[at])
+        == ["position_mm,b_later_ps", "64.102,-6.867", "65.131,-0.002", "66.160,6.863"]
+    press(process, tab_to("T1"), "at 25.000 of 100 mm")
+    quit(process)
+    expect read_file("lab.json") == example and read_file("holes.csv") is none
+  })
+}
+
+test "a bandwidth and a tolerance are there next time, and in the exports" with scenarios {
+  on_machine(() => {
+    first = start_example()
+    press(first, tab_to("F2") + "l3\ro0,5\re", "Exported 13 mounts")
+    holes = rows_in("holes.csv")
+    expect holes[1].ends_with(`"A 810 nm, B 810 nm, 10 nm wide"`)
+    expect holes[12].ends_with(`"810 nm, 3 mm thick, 3 nm wide"`)
+    quit(first)
+
+    second = start()
+    press(second, "i", "Scan T1 from 64.783 to 65.479 mm: 59 positions, 12 µm apart.")
+    press(second, "qE", "Exported 59 positions")
+    expect rows_in("scan.csv").size == 60
+    quit(second)
+  })
+}
+
+test "a file with a bandwidth or a tolerance that's out of range is refused" with scenarios {
+  (before, field) = each(
+    (`"passes"`, `"bandwidth": 0.099`),
+    (`"a"`, `"bandwidth": 50.001`),
+    (`"meeting"`, `"tolerance": 100.001`),
+  )
+  on_machine(() => expect_refusal(example.replace(before, "{field}, {before}"), ""))
+}
+
+test "a scan that's cut short is written, with a warning" with scenarios {
+  on_machine(() => {
+    process = start_example()
+    press(
+      process,
+      tab_to("T1") + "l65.5\rE",
+      "Exported 467 positions to scan.csv. CUT SHORT by 0.660 mm at the back stop.",
+    )
+    rows = rows_in("scan.csv")
+    expect rows.size == 468 and rows[467].starts_with("65.500,")
+  })
+}
+
+test "with no scan, E gives the reason and leaves an earlier one as it was" with scenarios {
+  (name, keys, reason) = each(
+    ("M1", "x", "A and B must both reach the meeting point."),
+    ("BS1", "RR", "A and B must enter a splitter by two faces, and leave it together."),
+    ("D2", "*", "A and B must enter a splitter by two faces, and leave it together."),
+    ("S1", "cccc", "A and B differ in color."),
+    ("F1", "cccc", "Each way out of BS1 needs its own detector."),
+    ("F2", "xs", "Each way out of BS1 needs its own detector."),
+    ("F2", "xs*", "A and B must enter a splitter by two faces, and leave it together."),
+    ("T1", "l50\r", "No slide can match the paths."),
+  )
+  on_machine(() => {
+    process = start_example()
+    press(process, "E", "Exported")
+    earlier = read_file("scan.csv")
+    press(process, tab_to(name) + keys + "E", "Not exported: {reason}")
+    expect read_file("scan.csv") == earlier
+  })
+}
+
+test "a scan never replaces the layout, or a scan with counts added" with scenarios {
+  (target, reason) = each(
+    ("lab.json", "that would overwrite the layout."),
+    ("counts.csv", "counts.csv isn't an earlier scan."),
+    ("no/such.csv", "no such"),
+  )
+  counts = "position_mm,b_later_ps,counts\r\n64.102,-6.867,5120\r\n"
+  on_machine(() => {
+    write_file("counts.csv", counts)
+    press(start_example("--scan {target}"), "E", reason)
+    expect read_file("lab.json") == example and read_file("counts.csv") == counts
+  })
+}
+
+test "each kind of export replaces only its own kind" with scenarios {
+  on_machine(() => {
+    process = start_example("--export both.csv --scan both.csv")
+    press(process, "e", "Exported 13 mounts")
+    holes = read_file("both.csv")
+    press(process, "E", "Not exported: both.csv isn't an earlier scan.")
+    expect read_file("both.csv") == holes
+
+    scenarios.main_host().edit_disk(disk => disk.files.retain((name, _) => name != "both.csv"))
+    press(process, "E", "Exported 687 positions")
+    press(process, "o0\rE", "Exported 21 positions")
+    press(process, "e", "Not exported: both.csv isn't an earlier export.")
+    expect rows_in("both.csv").size == 22
+  })
+}
+
+test "E does nothing while a mount is carried" with scenarios {
+  on_machine(() => {
+    process = start_example()
+    press(process, tab_to("G1") + " E{right}", "Carrying G1 over hole 8,15")
+    expect read_file("scan.csv") is none
+    press(process, " E", "Exported 687 positions")
+  })
+}

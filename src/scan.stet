@@ -3,7 +3,7 @@ import ./comparison { Comparison }
 import ./layout { Layout }
 import ./lengths
 import ./light { Light }
-import ./mounts { Bandwidth, Name, Slide }
+import ./mounts { Bandwidth, Mm, Name, Slide }
 import ./outputs
 import ./plan { Tolerance }
 import ./sweep { Dip, Sweep }
@@ -28,13 +28,15 @@ pub fn NoScan.reason(self) -> Text {
   }
 }
 
-// `gain` is how many nanometers B's path gains on A's for each micrometer that the slide goes back.
+// `gain` is how many nanometers B's path gains on A's for each micrometer that the slide goes back,
+// and `gap` is how many it's longer by at the sweep's center.
 pub data Scan {
   detectors: (Name, Name),
   slide: Name,
   dip: Dip,
   tolerance: Tolerance,
   gain: Int,
+  gap: Int,
   sweep: Sweep,
 }
 
@@ -66,6 +68,7 @@ pub fn find(light: Light, comparison: Comparison, tolerance: Tolerance) -> Scan 
     dip,
     tolerance,
     gain,
+    gap: b.length() - a.length() + gain * move.travel.units,
     sweep: sweep.around(Slide { ..slide, position: move.to }, gain.abs(), dip, tolerance)
       else fail NoScan.too_narrow,
   }
@@ -82,6 +85,9 @@ fn narrowest(layout: Layout, source: Size, passed: [Size]) -> Bandwidth {
 
   least
 }
+
+// How many nanometers longer B's path is than A's, with the slide at this position.
+pub fn Scan.gap_at(self, position: Mm) -> Int { @gap + @gain * (position - @sweep.center).units }
 
 pub fn Scan.lines(self) -> List<Text> {
   (first, last) = (@sweep.position(0), @sweep.position(@sweep.count() - 1))

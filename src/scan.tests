@@ -1,3 +1,4 @@
+import ./export
 import ./typing { Desk, right, with_example }
 
 // The lines on the scan's page.
@@ -23,6 +24,11 @@ fn Desk.carry(edit self, from: (Int, Int), to: (Int, Int)) {
   @press_at(to.0, to.1, " ")
 }
 
+// The rows that E would write, without the headings.
+fn Desk.rows(self) -> List<Text> {
+  export.scan_to_csv(@app.scan()).lines()[1..].map(line => "{line}")
+}
+
 const usual_page: List<Text> = [
   "Count coincidences between D1 and D2.",
   "Bandwidth 10 nm. Tolerance 2 mm.",
@@ -41,7 +47,10 @@ test "i gives the example's scan, moves nothing, and gives the same after =" {
   var desk = with_example()
   before = desk.app.plan
   expect desk.page() == usual_page and desk.app.plan == before
-  expect desk.press("=").contains("MATCHED") and desk.page() == usual_page
+  rows = desk.rows()
+  expect rows.size == 687
+  expect [rows[0], rows[343], rows[686]] == ["64.102,-6.867", "65.131,-0.002", "66.160,6.863"]
+  expect desk.press("=").contains("MATCHED") and desk.page() == usual_page and desk.rows() == rows
 }
 
 test "the page takes the keys until Esc or q closes it" {
@@ -120,6 +129,9 @@ test "a slide that's passed twice is scanned over half the travel" {
     "The dip is 7.2 µm wide in T1's travel.",
     "Scan T1 from 16.209 to 17.239 mm: 1031 positions, 1 µm apart.",
   ]
+
+  rows = desk.rows()
+  expect rows.size == 1031 and [rows[0], rows[1030]] == ["16.209,-6.870", "17.239,6.873"]
 }
 
 const not_met: Str = "A and B must both reach the meeting point."
@@ -168,4 +180,11 @@ test "while a mount is carried, the page is about the table that's shown" {
   expect desk.page() == [not_met]
   desk.press("\x1b")
   expect desk.page() == usual_page
+}
+
+// A's path is then 124 nm longer than B's, at the advised position.
+test "a delay that rounds to nothing has no sign" {
+  var desk = with_example()
+  desk.press_at(7, 15, "v9.999\r")
+  expect desk.rows()[343] == "65.131,0.000"
 }

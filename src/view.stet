@@ -44,7 +44,7 @@ fn marks(app: App) -> Marks {
 fn status_line(app: App) {
   match app.notice {
     some(:done(text)) => ui.text(text, style: Style { color: :green, bold: true })
-    some(:refused(text)) => ui.text(text, style: Style { color: :red, bold: true })
+    some(:warned(text) | :refused(text)) => ui.text(text, style: Style { color: :red, bold: true })
     none => ui.text(describe_cursor(app), style: Style { bold: true })
   }
 }
@@ -72,7 +72,7 @@ const general_hints: List<Hint> = [
   ("i", "scan"),
   ("o", "tol."),
   ("u", "undo"),
-  ("e", "export"),
+  ("e E", "export"),
   ("q", "quit"),
 ]
 

@@ -154,6 +154,6 @@ test "a beam crosses a hole beside a large cube, and the cube has one screw" {
 
 test "the hints give each key in full, at 80 columns" {
   var desk = Desk([])
-  expect desk.press("").contains("i scan  o tol.  u undo  e export  q quit")
+  expect desk.press("").contains("i scan  o tol.  u undo  e E export  q quit")
   expect desk.press("p").contains("l bandwidth  * use its pair")
 }
