@@ -109,3 +109,12 @@ pub fn hong_ou_mandel(stage: Part) -> List<Mount> {
     mount("BS1", 9, 6, 6, cube),
   ]
 }
+
+// That table seen in a mirror, so that the slide is in photon A's path.
+pub fn mirrored(mounts: [Mount]) -> List<Mount> {
+  mounts.map(one => match one.part {
+    :source(_) => copy one
+    :slide(_) => mount(one.name, one.hole.column, 18 - one.hole.row, one.angle, one.part)
+    else => mount(one.name, one.hole.column, 19 - one.hole.row, (16 - one.angle) % 16, one.part)
+  })
+}

@@ -62,21 +62,12 @@ test "photons of two colors are matched at the splitter's center, and not at its
     .contains("A is 0.279 mm longer, so 0.930 ps later. MATCHABLE (press =) Slide T1 0.139 mm back")
 }
 
-// The same table seen in a mirror, so that the slide is in photon A's path.
-fn mirrored(mounts: [Mount]) -> List<Mount> {
-  mounts.map(one => match one.part {
-    :source(_) => copy one
-    :slide(_) => mount(one.name, one.hole.column, 18 - one.hole.row, one.angle, one.part)
-    else => mount(one.name, one.hole.column, 19 - one.hole.row, (16 - one.angle) % 16, one.part)
-  })
-}
-
 // Back is away from the beam, and + moves a slide that way.
 test "moving the slide by hand, as the panel's words say, matches the paths" {
   position: Mm = each(0.5, 61.5, 63.5, 74.5)
   mounts = hong_ou_mandel(slide(75, position))
   is_in_a = each(false, true)
-  var desk = meeting_at_last(if is_in_a { mirrored(mounts) } else { mounts })
+  var desk = meeting_at_last(if is_in_a { bench.mirrored(mounts) } else { mounts })
   words = desk.panel("").words().list()
   expect desk.panel("").contains(if (position > 62.5) == is_in_a { " A is " } else { " B is " })
 

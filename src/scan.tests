@@ -1,3 +1,12 @@
+import random
+import ./adjusting
+import ./app { App }
+import ./beams { Beam }
+import ./bench
+import ./comparison { Paths }
+import ./mounts { Color, Filter, Glass, Nm, Part, Source }
+import ./optics { Ray }
+import ./plan { Plan }
 import ./export
 import ./typing { Desk, right, with_example }
 
@@ -187,4 +196,143 @@ test "a delay that rounds to nothing has no sign" {
   var desk = with_example()
   desk.press_at(7, 15, "v9.999\r")
   expect desk.rows()[343] == "65.131,0.000"
+}
+
+// Puts the part on a beam, facing it, if there's room.
+fn put_on(edit layout: Layout, beam: Beam, part: Part, edit rng: random.Rng) {
+  if beam.flight.steps == 0 { return }
+  (Ray { hole, heading, .. }, steps) = (beam.ray, 1 + rng.below(beam.flight.steps))
+  aslant = if part is :mirror | :splitter(_) { 2 - 4 * rng.below(2) } else { 0 }
+  layout.add(
+    bench.mount(
+      layout.free_name(part.kind()),
+      hole.column + steps * heading.across,
+      hole.row + steps * heading.up,
+      (heading.angle() + 8 + aslant) % 16,
+      part,
+    )
+  ) catch _ {}
+}
+
+// A table that has a scan, with the slide in either path, until some mounts are put on its beams.
+// Each beam that then leaves the table gets a detector.
+fn disturbed_table(seed: Int) -> Layout {
+  var rng = random.new(u32(seed))
+  var all = bench.hong_ou_mandel(bench.slide(Mm.units(60_000 + rng.below(15_000)), 20))
+  color = Color.all[rng.below(5)]
+  bandwidth = Nm.units(100 + rng.below(49_901))
+  all[0].part =
+    :source(Source { a: if rng.below(8) == 0 { :red } else { color }, b: color, bandwidth })
+  var layout = bench.table_with(if rng.below(2) == 0 { all } else { bench.mirrored(all) })
+  for _ in 0..rng.below(8) {
+    part: Part = match rng.below(8) {
+      0 => :mirror
+      1 => bench.cube
+      2 => :glass(Glass { thickness: Mm.units(1 + rng.below(25_000)) })
+      else => :filter(Filter {
+        passes: color,
+        thickness: 3,
+        bandwidth: Nm.units(100 + rng.below(49_901)),
+      })
+    }
+
+    traced = beams.trace_all(layout)
+    put_on(edit layout, traced[rng.below(traced.size)], part, edit rng)
+  }
+
+  var strays = beams.trace_all(layout).filter(beam => beam.flight.hit is none)
+  rng.shuffle(edit strays)
+  for beam in strays { put_on(edit layout, beam, :detector, edit rng) }
+  layout
+}
+
+// Every mount that a ray meets until it's detected, with the detector last.
+fn mounts_to_detector(layout: Layout, first: Ray) -> List<Size>? {
+  var ray = first, met = List<Size>()
+  loop {
+    ray.hole = try layout.size.step(ray.hole, ray.heading)
+    index = layout.find_at(ray.hole) else continue
+    mount = layout.mounts[index]
+    met.push(index)
+    if mount.part is :splitter(_) { return none }
+    if optics.fate(mount, ray) is :detected { return met }
+    ray = copy (try optics.onward(mount, ray).first())
+  }
+}
+
+// The ticket's words, followed hole by hole. It returns the first two lines of the page, or the
+// number of the reason.
+fn by_hand(light: Light, paths: Paths) -> List<Text> {
+  (some(a), some(b)) = (paths.a?.route, paths.b?.route) else return ["1"]
+  (layout, ray_a, ray_b) = (light.layout, a.arrival(light), b.arrival(light))
+  meeting = layout.mounts[paths.meeting]
+  if meeting.part is not :splitter(_) or ray_a.heading == ray_b.heading { return ["2"] }
+  ways_out = optics.onward(meeting, ray_b)
+  if not optics.onward(meeting, ray_a).all(ray => ways_out.any(way => way.heading == ray.heading)) {
+    return ["2"]
+  }
+
+  if ray_a.color != ray_b.color { return ["3"] }
+  [one, other] = ways_out.filter_map(ray => mounts_to_detector(layout, ray)) else return ["4"]
+  [first, second] =
+    Set.of([one[one.size - 1], other[other.size - 1]]).keys().sorted() else return ["4"]
+  some(:matchable(move)) = paths.verdict else return ["5"]
+  passed = one + other + [paths.source] + (a.legs + b.legs).map(leg => leg.mount)
+  bandwidth = passed.filter_map(index => layout.mounts[index].part.bandwidth()).sorted()[0]
+  in_path = 0.44 * F64(ray_a.color.nanometers).powi(2) / F64(bandwidth.units)
+  if in_path / F64(2 * (a.passes(move.slide) - b.passes(move.slide)).abs()) < 4.0 { return ["6"] }
+  [
+    "Count coincidences between {layout.mounts[first].name} and {layout.mounts[second].name}.",
+    "Bandwidth {mounts.short(bandwidth)} nm. Tolerance 2 mm.",
+  ]
+}
+
+table number_of(reason: NoScan) -> Int {
+  :not_met         => 1
+  :not_together    => 2
+  :two_colors      => 3
+  :no_detectors(_) => 4
+  :no_slide        => 5
+  :too_narrow      => 6
+}
+
+// Moves the slide to a row's position and traces the table again.
+fn expect_true_delay(plan: Plan, scan: Scan, row: Str) {
+  (position, some(delay)) = row.cut(',') else panic("a row has two cells")
+  index = plan.layout.mounts.find_where(one => one.name == scan.slide) else panic("it's there")
+  mount = plan.layout.mounts[index]
+  var moved = copy plan
+  moved.replace(index, adjusting.with_value(mount, :position, position))
+  :paths(Paths { a: some(a), b: some(b), .. }) =
+    App(moved).comparison.value else panic("both arrive")
+  picoseconds = F64(b.route.length() - a.route.length()) / 299_792.458
+  expect ((delay.to_float() else panic("it's a number")) - picoseconds).abs() <= 0.0005
+}
+
+test "on random tables, the page is as worked out by hand, and tracing again gives each delay" {
+  var seen = Map<Text, Int>()
+  for seed in 0..1500 {
+    var plan = Plan(disturbed_table(seed))
+    light = Light(plan.layout)
+    for meeting in 1..plan.layout.mounts.size {
+      if not plan.mark(meeting) { continue }
+      compared = comparison.compare(plan, light)
+      :paths(paths) = compared else panic("there's a source and a meeting point")
+      scan = find(light, compared, 2) catch reason {
+        expect by_hand(light, paths) == ["{number_of(reason)}"]
+        seen.increment("{number_of(reason)}")
+        continue
+      }
+
+      expect by_hand(light, paths) == scan.lines()[..2]
+      seen.increment("scan")
+      rows = export.scan_to_csv(scan).lines()[1..].map(row => "{row}")
+      (first, last) = (rows[0].cut(',').0, rows[rows.size - 1].cut(',').0)
+      expect scan.lines()[3].contains("from {first} to {last} mm: {rows.size} positions")
+      for at in [0, rows.size / 3, rows.size - 1] { expect_true_delay(plan, scan, rows[at]) }
+    }
+  }
+
+  // Each of the six reasons came up often, and so did a scan.
+  expect seen.size == 7 and seen.all((_, times) => times > 50)
 }
