@@ -317,4 +317,16 @@ pub fn App.match_paths(edit self) {
 }
 
 // It's worked out whenever it's wanted, so it can't lag behind the table that's shown.
-pub fn App.scan(self) -> Scan { scan.find(@light.value, @comparison.value, @plan.tolerance) }
+pub fn App.scan(self) -> Scan {
+  claim if succeeds {
+    @comparison.value is :paths(paths)
+      and (paths.a, paths.b, paths.verdict) is (some(a), some(b), some(:matchable(move)))
+      and result.tolerance == @plan.tolerance
+      and result.follows_advice(@light.layout, a.route, b.route, move)
+      and result.finds_dip(@light.layout, a.route, b.route, move.slide)
+  }
+
+  found = scan.find(@light.value, @comparison.value, @plan.tolerance)
+  proof scan.finds_dip_as_compared(found, shown(@plan.value, @held), @light.value)
+  found
+}

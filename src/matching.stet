@@ -23,7 +23,7 @@ spec fn length_at(route: Route, index: Size, slide: Slide, micrometers: Int) -> 
   route.total() + route.passes(index) * 2 * (micrometers - slide.position.units) * 1000
 }
 
-spec fn gap_at(a: Route, b: Route, index: Size, slide: Slide, micrometers: Int) -> Int {
+pub spec fn gap_at(a: Route, b: Route, index: Size, slide: Slide, micrometers: Int) -> Int {
   length_at(b, index, slide, micrometers) - length_at(a, index, slide, micrometers)
 }
 

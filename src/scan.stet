@@ -3,10 +3,14 @@ import ./comparison { Comparison }
 import ./layout { Layout }
 import ./lengths
 import ./light { Light }
+import ./matching { Move }
 import ./mounts { Bandwidth, Mm, Name, Slide }
 import ./outputs
-import ./plan { Tolerance }
+import ./plan { Plan, Tolerance }
+import ./routes { Route }
 import ./sweep { Dip, Sweep }
+
+part proofs/scan
 
 // In the order that they're looked for.
 pub type NoScan =
@@ -40,7 +44,27 @@ pub data Scan {
   sweep: Sweep,
 }
 
+// The scan is of the advised slide, around the advised position, and its gaps are the routes' own.
+pub spec fn Scan.follows_advice(self, layout: Layout, a: Route, b: Route, move: Move) -> Bool {
+  mount = layout.mounts.get(move.slide) else return false
+  :slide(slide) = mount.part else return false
+  @slide == mount.name
+    and @gain != 0
+    and @gain == 2000 * (b.passes(move.slide) - a.passes(move.slide))
+    and @gap == matching.gap_at(a, b, move.slide, slide, move.to.units)
+    and @sweep.is_around(move.to.units, slide.travel.units, @gain.abs(), @dip, @tolerance)
+}
+
 pub fn find(light: Light, comparison: Comparison, tolerance: Tolerance) -> Scan {
+  claim if succeeds {
+    comparison is :paths(paths)
+      and (paths.a, paths.b, paths.verdict) is (some(a), some(b), some(:matchable(move)))
+      and result.follows_advice(light.layout, a.route, b.route, move)
+      and result.tolerance == tolerance
+      and result.dip.color == a.route.arrival(light).color
+      and result.dip.color == b.route.arrival(light).color
+  }
+
   :paths(paths) = comparison else fail NoScan.not_met
   (some(a), some(b)) = (paths.a?.route, paths.b?.route) else fail NoScan.not_met
   all = light.layout.mounts
@@ -68,7 +92,7 @@ pub fn find(light: Light, comparison: Comparison, tolerance: Tolerance) -> Scan 
     dip,
     tolerance,
     gain,
-    gap: b.length() - a.length() + gain * move.travel.units,
+    gap: b.length() - a.length() + gain * (move.to - slide.position).units,
     sweep: sweep.around(Slide { ..slide, position: move.to }, gain.abs(), dip, tolerance)
       else fail NoScan.too_narrow,
   }
@@ -88,6 +112,27 @@ fn narrowest(layout: Layout, source: Size, passed: [Size]) -> Bandwidth {
 
 // How many nanometers longer B's path is than A's, with the slide at this position.
 pub fn Scan.gap_at(self, position: Mm) -> Int { @gap + @gain * (position - @sweep.center).units }
+
+// What a scan is for, said of the two routes and the slide at `index`. No position is past a stop,
+// and each has its true gap. Unless the scan is cut short, one is within a quarter of the dip's
+// width of the match, if the built paths' difference is off by at most the tolerance.
+pub spec fn Scan.finds_dip(self, layout: Layout, a: Route, b: Route, index: Size) -> Bool {
+  some(:slide(slide)) = layout.mounts.get(index)?.part else return false
+  (count, most) = (@sweep.before + 1 + @sweep.after, @tolerance.units * 1000)
+  (every at in 0..count { 0 <= @sweep.micrometers_at(at) <= slide.travel.units })
+    and (every position: Int {
+      @gap + @gain * (position - @sweep.center.units)
+        == matching.gap_at(a, b, index, slide, position)
+    })
+    and (@sweep.is_cut_short() or every error in -most..most + 1 {
+      any at in 0..count {
+        @dip.spans(
+          1,
+          (matching.gap_at(a, b, index, slide, @sweep.micrometers_at(at)) + error).abs(),
+        )
+      }
+    })
+}
 
 pub fn Scan.lines(self) -> List<Text> {
   (first, last) = (@sweep.position(0), @sweep.position(@sweep.count() - 1))

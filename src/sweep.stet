@@ -4,11 +4,25 @@
 import ./mounts { Bandwidth, Color, Mm, Slide }
 import ./plan { Tolerance }
 
+part proofs/sweep
+
 pub data Dip { color: Color, bandwidth: Bandwidth }
 
 // Its width in nanometers of path, as a fraction, so that no rounding can change a step.
 fn Dip.width(self) -> (Int, Int) {
   (440 * @color.nanometers * @color.nanometers, @bandwidth.units)
+}
+
+// Whether a path of this many nanometers is at most `quarters` quarters of the dip's width, which
+// is 0.44 × wavelength² ÷ bandwidth.
+pub spec fn Dip.spans(self, quarters: Int, path: Int) -> Bool {
+  4 * path * @bandwidth.units * 100 <= quarters * 44 * @color.nanometers * @color.nanometers * 1000
+}
+
+// Whether a path of this many nanometers is at least the tolerance plus two of the dip's widths.
+spec fn covers(path: Int, dip: Dip, tolerance: Tolerance) -> Bool {
+  (path - tolerance.units * 1000) * dip.bandwidth.units * 100
+    >= 2 * 44 * dip.color.nanometers * dip.color.nanometers * 1000
 }
 
 pub type Micrometers = Decimal(1)
@@ -35,13 +49,56 @@ pub data Sweep {
 pub fn Sweep.count(self) -> Int { @before + 1 + @after }
 
 // They rise with the index, from 0 up to the count.
-pub fn Sweep.position(self, index: Int) -> Mm { @center + @step * (index - @before) }
+pub fn Sweep.position(self, index: Int) -> Mm {
+  claim result.units == @micrometers_at(index)
+
+  @center + @step * (index - @before)
+}
+
+pub spec fn Sweep.micrometers_at(self, index: Int) -> Int {
+  @center.units + @step.units * (index - @before)
+}
 
 pub fn Sweep.is_cut_short(self) -> Bool { @past_front > 0 or @past_back > 0 }
+
+// The step is a quarter of the dip's width, rounded down, and the fewest are wanted that cover
+// enough. Just those are left out that are past a stop.
+pub spec fn Sweep.is_around(
+  self,
+  center: Int,
+  travel: Int,
+  rate: Int,
+  dip: Dip,
+  tolerance: Tolerance,
+) -> Bool {
+  step = @step.units
+  @center.units == center
+    and step >= 1
+    and dip.spans(1, step * rate)
+    and not dip.spans(1, (step + 1) * rate)
+    and covers(@wanted * step * rate, dip, tolerance)
+    and not covers((@wanted - 1) * step * rate, dip, tolerance)
+    and keeps_all_that_fit(@before, @wanted, step, center, @past_front.units)
+    and keeps_all_that_fit(@after, @wanted, step, travel - center, @past_back.units)
+}
+
+spec fn keeps_all_that_fit(kept: Int, wanted: Int, step: Int, room: Int, past: Int) -> Bool {
+  0 <= kept <= wanted
+    and kept * step <= room
+    and if kept == wanted {
+      past == 0
+    } else {
+      (kept + 1) * step > room and past == wanted * step - room and past > 0
+    }
+}
 
 // The sweep around where the slide stands, or none if its step would be 0.
 pub fn around(slide: Slide, rate: Int, dip: Dip, tolerance: Tolerance) -> Sweep? {
   require rate >= 1
+  claim (result is none) == not dip.spans(1, rate)
+  claim if result is some(sweep) {
+    sweep.is_around(slide.position.units, slide.travel.units, rate, dip, tolerance)
+  }
 
   (top, bottom) = dip.width()
   step = top / (4 * bottom * rate)
