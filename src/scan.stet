@@ -126,9 +126,8 @@ pub spec fn Scan.finds_dip(self, layout: Layout, a: Route, b: Route, index: Size
     })
     and (@sweep.is_cut_short() or every error in -most..most + 1 {
       any at in 0..count {
-        @dip.spans(
-          1,
-          (matching.gap_at(a, b, index, slide, @sweep.micrometers_at(at)) + error).abs(),
+        @dip.is_within_quarter(
+          (matching.gap_at(a, b, index, slide, @sweep.micrometers_at(at)) + error).abs()
         )
       }
     })

@@ -13,10 +13,10 @@ fn Dip.width(self) -> (Int, Int) {
   (440 * @color.nanometers * @color.nanometers, @bandwidth.units)
 }
 
-// Whether a path of this many nanometers is at most `quarters` quarters of the dip's width, which
+// Whether a path of this many nanometers is at most a quarter of the dip's width, which
 // is 0.44 × wavelength² ÷ bandwidth.
-pub spec fn Dip.spans(self, quarters: Int, path: Int) -> Bool {
-  4 * path * @bandwidth.units * 100 <= quarters * 44 * @color.nanometers * @color.nanometers * 1000
+pub spec fn Dip.is_within_quarter(self, path: Int) -> Bool {
+  4 * path * @bandwidth.units * 100 <= 44 * @color.nanometers * @color.nanometers * 1000
 }
 
 // Whether a path of this many nanometers is at least the tolerance plus two of the dip's widths.
@@ -74,8 +74,8 @@ pub spec fn Sweep.is_around(
   step = @step.units
   @center.units == center
     and step >= 1
-    and dip.spans(1, step * rate)
-    and not dip.spans(1, (step + 1) * rate)
+    and dip.is_within_quarter(step * rate)
+    and not dip.is_within_quarter((step + 1) * rate)
     and covers(@wanted * step * rate, dip, tolerance)
     and not covers((@wanted - 1) * step * rate, dip, tolerance)
     and keeps_all_that_fit(@before, @wanted, step, center, @past_front.units)
@@ -95,7 +95,7 @@ spec fn keeps_all_that_fit(kept: Int, wanted: Int, step: Int, room: Int, past: I
 // The sweep around where the slide stands, or none if its step would be 0.
 pub fn around(slide: Slide, rate: Int, dip: Dip, tolerance: Tolerance) -> Sweep? {
   require rate >= 1
-  claim (result is none) == not dip.spans(1, rate)
+  claim (result is none) == not dip.is_within_quarter(rate)
   claim if result is some(sweep) {
     sweep.is_around(slide.position.units, slide.travel.units, rate, dip, tolerance)
   }

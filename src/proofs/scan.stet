@@ -22,17 +22,12 @@ proof fn advice_finds_dip(scan: Scan, layout: Layout, a: Route, b: Route, move: 
 
   :slide(slide) = layout.mounts[move.slide].part else return
   (center, travel, most) = (move.to.units, slide.travel.units, scan.tolerance.units * 1000)
-  sweep.stays_between_stops(scan.sweep, center, travel, scan.gain.abs(), scan.dip, scan.tolerance)
-  prove every position: Int {
-    scan.gap + scan.gain * (position - center) == matching.gap_at(a, b, move.slide, slide, position)
-  }
 
   if scan.sweep.is_cut_short() { return }
   prove every error in -most..most + 1 {
     any at in 0..scan.sweep.before + 1 + scan.sweep.after {
-      scan.dip.spans(
-        1,
-        (matching.gap_at(a, b, move.slide, slide, scan.sweep.micrometers_at(at)) + error).abs(),
+      scan.dip.is_within_quarter(
+        (matching.gap_at(a, b, move.slide, slide, scan.sweep.micrometers_at(at)) + error).abs()
       )
     }
   } by {

@@ -1,19 +1,5 @@
-// Why a sweep stays between the stops, and comes near a match that's within the tolerance.
+// Why a sweep comes near a match that's within the tolerance.
 part of sweep
-
-pub proof fn stays_between_stops(
-  sweep: Sweep,
-  center: Int,
-  travel: Int,
-  rate: Int,
-  dip: Dip,
-  tolerance: Tolerance,
-) {
-  require sweep.is_around(center, travel, rate, dip, tolerance)
-  claim every index in 0..sweep.before + 1 + sweep.after {
-    0 <= sweep.micrometers_at(index) <= travel
-  }
-}
 
 // The center may miss the match by the tolerance, and by the micrometer that it's rounded to.
 pub proof fn comes_near(
@@ -30,7 +16,7 @@ pub proof fn comes_near(
     not sweep.is_cut_short()
   require miss.abs() <= tolerance.units * 1000 + gain.abs()
   claim any index in 0..sweep.before + 1 + sweep.after {
-    dip.spans(1, (miss + gain * (sweep.micrometers_at(index) - center)).abs())
+    dip.is_within_quarter((miss + gain * (sweep.micrometers_at(index) - center)).abs())
   }
 
   stride = sweep.step.units * gain.abs()
@@ -39,5 +25,4 @@ pub proof fn comes_near(
   prove steps <= sweep.wanted
   index = sweep.before + if (miss > 0) == (gain > 0) { -steps } else { steps }
   prove (miss + gain * (sweep.micrometers_at(index) - center)).abs() == miss.abs() - steps * stride
-  prove dip.spans(1, (miss + gain * (sweep.micrometers_at(index) - center)).abs())
 }
