@@ -36,6 +36,25 @@ def full_table():
     return {"size": {"columns": COLUMNS, "rows": ROWS}, "meeting": "X230_75", "mounts": mounts}
 
 
+def longest_scan():
+    """Like the example, with a long slide, the widest tolerance and a step of 1 µm, on a full table."""
+    mounts = [
+        mount("S1", 3, 15, 0, kind="source", a="infrared", b="infrared", bandwidth=36.085),
+        mount("M1", 34, 15, 10, kind="mirror"),
+        mount("M2", 34, 7, 6, kind="mirror"),
+        mount("T1", 12, 13, 8, kind="slide", travel=500, position=25),
+        mount("M3", 4, 13, 14, kind="mirror"),
+        mount("M4", 4, 10, 2, kind="mirror"),
+        mount("M5", 12, 10, 10, kind="mirror"),
+        mount("BS1", 12, 7, 6, kind="splitter", thickness=12.7),
+        mount("D1", 6, 7, 0, kind="detector"),
+        mount("D2", 12, 3, 4, kind="detector"),
+    ]
+    for column in range(1, COLUMNS + 1):
+        mounts += [mount(f"K{column}_{row}", column, row, 0, kind="block") for row in range(16, ROWS + 1)]
+    return {"size": {"columns": COLUMNS, "rows": ROWS}, "meeting": "BS1", "tolerance": 100, "mounts": mounts}
+
+
 def press(keys, expected):
     """Types the keys, and waits for the text."""
     start, shown = time.time(), b""
@@ -69,7 +88,9 @@ try:
     press("x\x0c", "Hole 4,40")
     press("a\x0c", " 2+")
     press("w\x0c", "Photon A, route 2")
-    press("qe", "Exported")
+    press("qi\x0c", "Scan for the dip")
+    press("qE", "Not exported")
+    press("e", "Exported")
     os.write(terminal, b"q")
     assert wait_for_exit() == 0
 finally:
@@ -82,6 +103,24 @@ assert len(saved["mounts"]) == len(layout["mounts"]) - 1 and saved["routes"] == 
 with open("holes.csv", newline="") as file:
     holes = [hole for row in csv.DictReader(file) for hole in row["screw_holes"].split()]
 assert len(holes) == len(set(holes)) == COLUMNS * ROWS - 1 and "(4,40)" not in holes
+
+with open("long.json", "w") as file:
+    json.dump(longest_scan(), file)
+
+program = subprocess.Popen([os.environ["PROGRAM"], "long.json"], stdin=its_end, stdout=its_end)
+try:
+    press("", "MATCHABLE")
+    press("i\x0c", "from 312.491 to 412.509 mm: 100019 positions")
+    press("qE", "Exported 100019 positions")
+    os.write(terminal, b"q")
+    assert wait_for_exit() == 0
+finally:
+    program.kill()
+
+with open("scan.csv", newline="") as file:
+    rows = list(csv.DictReader(file))
+assert [row["position_mm"] for row in rows] == [f"{at / 1000:.3f}" for at in range(312_491, 412_510)]
+assert [rows[at]["b_later_ps"] for at in (0, 50_009, -1)] == ["-333.624", "0.000", "333.624"]
 
 # Each turn takes a while on this table, so a key that's held down piles up minutes of work.
 program = subprocess.Popen([os.environ["PROGRAM"], "lab.json"], stdin=its_end, stdout=its_end)
