@@ -60,6 +60,23 @@ A file that doesn't exist yet starts as an empty table, of 24 by 18 holes unless
 A `!` on the border flags a beam that leaves the table, and `∞` one that closes a loop.
 The panel warns if the two photons leave the meeting splitter apart, since they then can't interfere.
 
+## Scanning for the dip
+No table is built exactly, so you step the slide and watch for a dip in two detectors' coincidences.
+`i` plans that scan, or says why there's none. For the example:
+
+    Count coincidences between D1 and D2.
+    Bandwidth 10 nm. Tolerance 2 mm.
+    The dip is 14.4 µm wide in T1's travel.
+    Scan T1 from 64.102 to 66.160 mm: 687 positions, 3 µm apart.
+
+The dip's width in path is taken as 0.44 × wavelength² ÷ bandwidth, with the narrowest bandwidth of
+the source and the filters that its light goes through. That's an estimate, and the dip's depth
+isn't modeled. The scan covers the tolerance and two widths to each side of the advised position, in
+steps of a quarter of a width. It says CUT SHORT if a stop is in the way.
+
+`E` writes each position to scan.csv, or to the file that `--scan` names, with how many picoseconds
+later B would arrive than A. If you add a column of counts to that file, `E` won't replace it.
+
 ## Limits
 - Only one slide closes a difference. A slide is two mirrors on one stage, so 1 mm of travel adds
   2 mm of path.
@@ -95,14 +112,21 @@ The panel warns if the two photons leave the meeting splitter apart, since they 
 - **Leaving together.** The photons are found to leave apart exactly when both routes arrive at a
   splitter and have no way out of it in common. Which of the two warnings the panel then shows, and
   that it fits, is only tested.
+- **The scan.** It's of the advised slide, around the advised position, for the table that's shown
+  and its tolerance. No position is past a stop. Unless it's cut short, one is within a quarter of
+  the dip's width of the true match, whenever the built paths' difference is off by at most the
+  tolerance. Its step and its length are those above, just the positions past a stop are left out,
+  and it's cut short exactly when there are any. Which bandwidth counts is only tested, against a
+  plain version, and so are which detectors are named and when there's a scan at all.
 - **Nothing is stale.** After every edit, undo and redo, the beams and the comparison are those of
   the layout as it now is.
 - **Files.** Only saving and exporting write to the disk. An export is made from the layout whose
-  beams are shown, never while a mount is carried, and only after checks have found that it won't
-  replace the layout's own file or other work. Telling other work from an earlier export is only
-  tested. A changed layout only counts as saved once a write has succeeded. If the last save fails,
-  the layout is written to a copy that replaces nothing, or else printed. That every way of leaving
-  gets as far as that save is only tested, and so is the copy's name.
+  beams are shown, or from its scan. That's never done while a mount is carried, and only after
+  checks have found that it won't replace the layout's own file or other work. Telling other work
+  from an earlier export of the same kind is only tested. A changed layout only counts as saved once
+  a write has succeeded. If the last save fails, the layout is written to a copy that replaces
+  nothing, or else printed. That every way of leaving gets as far as that save is only tested, and
+  so is the copy's name.
 
 The proofs are about work that finishes without a panic. They don't rule one out, and only the
 tracing is proved to finish.
@@ -112,11 +136,14 @@ tracing is proved to finish.
   photon is late and which way the slide goes, and how beams, flags, names and rulers are drawn.
 - Which key does what, typing values, undo and redo, how long a choice of routes lasts, and the
   table that's shown while a mount is carried.
-- The export's rows. Their holes are compared with those that are drawn, on random tables.
-- That a saved layout reads back the same, with its choice of routes, and survives kills, power
-  cuts, disk faults, a second window and an edit by hand.
+- The words and numbers on the scan's page, with its warnings, and the rows of both exports. On
+  random tables, the holes are compared with those that are drawn, the scan's ends and count with
+  the page's, and its delays with those found by moving the slide and tracing again.
+- That a bandwidth or a tolerance changes no beam, length or verdict.
+- That a saved layout reads back the same, with its choice of routes, bandwidths and tolerance, and
+  survives kills, power cuts, disk faults, a second window and an edit by hand.
 - The example: that it gives the screen above, and that each detector sees both photons.
 
 ## What's checked as it runs
-- A length, a name, an angle or a route's number that's typed or read from a file is refused if it's
-  out of range, and so is a slide's position past its travel.
+- A length, a bandwidth, a tolerance, a name, an angle or a route's number that's typed or read from
+  a file is refused if it's out of range, and so is a slide's position past its travel.
