@@ -1,7 +1,11 @@
 # Notes
 
 ## Open questions
-None.
+1. Should a step that could miss the dip be allowed? The ticket has any scan go by my step, but
+   one of more than half the dip's width (8 µm or more, in the example) can break rule 9. The
+   ticket doesn't name that rule, so it's kept: there's then no scan, and I'm told what step will do.
+2. Should such a step be refused when the scan is cut short, too? Rule 9 promises nothing then, so
+   that scan goes by my step, as the ticket says, and only warns that it's cut short.
 
 ## Rules that always hold
 1. Mounts never overlap, share a screw hole or hang over the table's edge, counting a cube's
@@ -66,32 +70,39 @@ None.
 - A source or a filter has a bandwidth of 0.1 to 50 nm, to 3 decimals, and 10 unless set. The
   layout has a tolerance of 0 to 100 mm, and 2 unless set. Both are saved and undone like any edit,
   and neither changes a beam, a length or a verdict.
+- The same goes for the layout's step, which is a whole number from 0 to 1000 µm of the slide's
+  travel, and 0 unless set. Any step in that range is kept, whether or not it gives a scan.
 - With no scan, `i` and `E` give the first of these that fails:
   1. Both photons reach the meeting point.
   2. They enter a splitter by two faces, and leave it together.
   3. They have the same color.
   4. The light from each way out reaches a detector of its own, without meeting a splitter again.
   5. A slide can match the paths.
-  6. The step is at least 1 µm.
+  6. A quarter of the dip's width is at least 1 µm of travel, whatever step is set.
+  7. The step that I've set keeps rule 9. It does if it's at most half the dip's width, if the
+     tolerance is so small that the advised position is always near enough, or if the scan is cut
+     short. Otherwise I'm told the largest step that's at most half the width.
 - The bandwidth that counts is the narrowest of the compared source's, and of the filters on the two
   routes or on the ways to the two detectors. Those are named in the order that they were placed.
-- The advised slide is scanned, in steps of a quarter of the dip's width in its travel, rounded down
-  to 1 µm. The positions are the advised one, and to each side the fewest whole steps that cover a
-  path difference of the tolerance plus two dip widths.
+- The advised slide is scanned by the layout's step, and the page's second line says that it's set.
+  If that's 0, the step is a quarter of the dip's width in the slide's travel, rounded down to 1 µm.
+  The positions are the advised one, and to each side the fewest whole steps that cover a path
+  difference of the tolerance plus two dip widths.
 - Positions past a stop are left out, and one right at a stop is kept. For each stop that cuts the
   scan short, front first, the page and `E` say how far past it the farthest position lay.
-- While a mount is carried, `i` is about the table that's shown, as `w` is, and `o` does nothing.
+- While a mount is carried, `i` is about the table that's shown, as `w` is, and `o` and `I` do
+  nothing.
 - The scan's export has a row for each position, in rising order, with how much later B would arrive
   than A. A delay that rounds to nothing is 0.000, with no sign.
 
 ### Files
 - A change is saved within a quarter of a second, and again on leaving. A new file is only made once
-  something is placed, or the tolerance is changed.
+  something is placed, or the tolerance or the step is changed.
 - Both route numbers are saved, like any other change. A file without them opens on route 1, and
-  one without a bandwidth or a tolerance gets the usual value.
+  one without a bandwidth, a tolerance or a step gets the usual value.
 - A file that's damaged or breaks a rule is refused, and left as it is. That includes a route number
-  outside 1 to 99, a bandwidth or a tolerance that's out of range, and an older file whose cubes
-  have too little room.
+  outside 1 to 99, a bandwidth, a tolerance or a step that's out of range, and an older file whose
+  cubes have too little room.
 - If a save fails, or finds that something else has changed the file, the screen says NOT SAVED.
 - If the last save fails on leaving, by a key or a signal, the layout is written beside FILE as
   FILE.unsaved, or the first free one of FILE.unsaved-2, -3 and so on. Standard error names it, and
