@@ -11,8 +11,8 @@ import ./scan { Scan }
 
 pub type Notice = done(Text) | warned(Text) | refused(Text)
 
-// A field of the selected mount, or the plan's tolerance.
-pub type Question = field(Field) | tolerance
+// A field of the selected mount, or the plan's tolerance or step.
+pub type Question = field(Field) | tolerance | step
 
 pub data Prompt { question: Question, typed: Text = "", problem: Text? = none }
 
@@ -235,6 +235,7 @@ pub fn App.ask(edit self, fields: [Field]) {
 }
 
 pub fn App.ask_tolerance(edit self) { @prompt = Prompt { question: :tolerance } }
+pub fn App.ask_step(edit self) { @prompt = Prompt { question: :step } }
 
 // An empty answer keeps the old value, and a bad one leaves the question open.
 pub fn App.answer(edit self) {
@@ -252,6 +253,11 @@ fn App.set(edit self, question: Question, typed: Str) {
     :tolerance => {
       var changed = copy @plan.value
       changed.tolerance = adjusting.read_tolerance(typed)
+      @commit(changed)
+    }
+    :step => {
+      var changed = copy @plan.value
+      changed.step = adjusting.read_step(typed)
       @commit(changed)
     }
   }

@@ -44,10 +44,11 @@ test "the chosen routes last just as long as the same two mounts are compared" {
   expect kept > 100 and dropped > 100
 }
 
-test "a bandwidth or a tolerance changes no beam, length, verdict or choice of routes" (
+test "a bandwidth, a tolerance or a step changes no beam, length, verdict or choice of routes" (
   seed: u16,
   bandwidth: mounts.Bandwidth,
   tolerance: plan.Tolerance,
+  step: plan.Step,
 ) {
   var app = busy_app(seed)
   for _ in 0..seed % 40 {
@@ -58,11 +59,13 @@ test "a bandwidth or a tolerance changes no beam, length, verdict or choice of r
   app.change_route(:a, is_longer: true)
   (traced, compared) = (app.light.beams, app.comparison.value)
   app.set(:tolerance, "{tolerance}")
+  app.set(:step, "{step}")
   for _ in app.plan.layout.mounts {
     app.jump(is_backward: false)
     if app.selected()?.part.bandwidth() is not none { app.set(:field(:bandwidth), "{bandwidth}") }
   }
 
   expect app.plan.tolerance == tolerance and app.plan.layout.mounts[0].part.bandwidth() == bandwidth
+  expect app.plan.step == step
   expect app.light.beams == traced and app.comparison.value == compared
 }

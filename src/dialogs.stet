@@ -47,11 +47,15 @@ fn scan_page(app: App) {
 
 // The dialog's title, and the line above its input.
 fn describe(app: App, question: Question) -> (Text, Text) {
-  :field(field) =
-    question else return ("Layout", "Tolerance in mm, now {mounts.short(app.plan.tolerance)}:")
-  mount = app.selected() else panic("the cursor stays put while a prompt is open")
-  present = adjusting.value_of(mount, field) else panic("it's only asked for what it has")
-  ("{mount.name}", "{field.title}, now {present}:")
+  match question {
+    :field(field) => {
+      mount = app.selected() else panic("the cursor stays put while a prompt is open")
+      present = adjusting.value_of(mount, field) else panic("it's only asked for what it has")
+      ("{mount.name}", "{field.title}, now {present}:")
+    }
+    :tolerance => ("Layout", "Tolerance in mm, now {mounts.short(app.plan.tolerance)}:")
+    :step => ("Layout", "Step in µm (0 for automatic), now {app.plan.step}:")
+  }
 }
 
 fn prompt_dialog(edit app: App, question: Question) {

@@ -32,6 +32,11 @@ test "a number that's out of range leaves the question open" {
     ("fl1.0001", "up to 3 decimals"),
     ("o100.001", "A tolerance is 0 to 100 mm."),
     ("o-0.001", "A tolerance is 0 to 100 mm."),
+    ("I1001", "A step is a whole number from 0 to 1000 µm."),
+    ("I-1", "A step is a whole number from 0 to 1000 µm."),
+    ("I2.5", "A step is a whole number from 0 to 1000 µm."),
+    ("I2,5", "A step is a whole number from 0 to 1000 µm."),
+    ("I99999999999999999999", "A step is a whole number from 0 to 1000 µm."),
   )
   var desk = Desk([])
   expect desk.press(keys + "\r").contains(complaint) and desk.app.prompt is not none
@@ -66,6 +71,20 @@ test "o sets the tolerance wherever the cursor is, and it's undone like any edit
 test "o does nothing while a mount is carried" {
   var desk = Desk([])
   expect desk.press("m o5\r").contains("M1: mirror") and desk.app.plan.tolerance == 2
+}
+
+test "I sets the step wherever the cursor is, and it's undone like any edit" {
+  step = each(1, 5, 1000)
+  var desk = Desk([])
+  expect desk.press(each("I", "mI")).contains("Step in µm (0 for automatic), now 0:")
+  expect desk.press(" {step} \rI").contains("now {step}:")
+  expect desk.press("\ruI").contains("now 0:") and desk.press("\rUI").contains("now {step}:")
+  expect desk.press("0\rI").contains("now 0:")
+}
+
+test "I does nothing while a mount is carried" {
+  var desk = Desk([])
+  expect desk.press("m I5\r").contains("M1: mirror") and desk.app.plan.step == 0
 }
 
 test "a slide only grows where there's room" {

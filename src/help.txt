@@ -14,6 +14,7 @@ a b  A B   compare a photon's next longer route, or next shorter
 =          move the slide so that the paths match
 w          list the paths leg by leg, and where each beam ends
 i  o       plan the scan for the dip; type the table's tolerance
+I          type the scan's step in µm, or 0 to leave it to the program
 u U        undo or redo
 e E  q     export the holes, or the scan; quit. Changes save themselves
 

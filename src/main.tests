@@ -524,6 +524,11 @@ test "a file with a bandwidth or a tolerance that's out of range is refused" wit
   on_machine(() => expect_refusal(example.replace(before, "{field}, {before}"), ""))
 }
 
+test "a file with a step that's out of range, or not whole, is refused" with scenarios {
+  field = `"step": ` + each("1001", "-1", "2.5")
+  on_machine(() => expect_refusal(example.replace(`"meeting"`, field + `, "meeting"`), `"step"`))
+}
+
 test "a scan that's cut short is written, with a warning" with scenarios {
   on_machine(() => {
     process = start_example()

@@ -1,5 +1,5 @@
-// What a file holds: a layout, how exactly it's built, the two mounts between which paths are
-// compared, and by which routes.
+// What a file holds: a layout, how exactly it's built, the scan's step, the two mounts between
+// which paths are compared, and by which routes.
 import json { Json }
 import ./grid { TableSize }
 import ./layout { Layout }
@@ -16,6 +16,9 @@ pub type Tolerance = Mm where 0 <= it <= 100
 
 const usual_tolerance: Tolerance = 2
 
+// Micrometers of the slide's travel between a scan's positions, or 0 to leave that to the program.
+pub type Step = Int where 0 <= it <= 1000
+
 // `source` and `meeting` are the names of the mounts that the user has marked. A file whose mark
 // named no such mount would be refused, so no plan may have one.
 pub type Plan {
@@ -24,6 +27,7 @@ pub type Plan {
   pub readonly meeting: Name? = none,
   pub route_numbers: RouteNumbers = RouteNumbers {},
   pub tolerance: Tolerance = usual_tolerance,
+  pub step: Step = 0,
 }
   claim @source is none
     or any mount in @layout.mounts { @source == mount.name and is_source(mount.part) }
@@ -137,6 +141,7 @@ data Saved {
   meeting: Name? = none,
   routes: RouteNumbers = RouteNumbers {},
   tolerance: Tolerance = usual_tolerance,
+  step: Step = 0,
   mounts: List<Mount>,
 }
 
@@ -149,6 +154,7 @@ pub fn Plan.to_json(self) -> Text {
     meeting: @meeting,
     routes: @route_numbers,
     tolerance: @tolerance,
+    step: @step,
     mounts: @layout.mounts,
   }
 
@@ -183,5 +189,6 @@ pub fn Plan.from_json(bytes: [u8]) -> Plan {
     meeting: saved.meeting,
     route_numbers: saved.routes,
     tolerance: saved.tolerance,
+    step: saved.step,
   }
 }

@@ -24,10 +24,16 @@ test "a new mount doesn't inherit the mark of a removed one with its name" {
   expect plan.meeting_index() is none and plan.source_index() == 0
 }
 
-test "a plan reads back as it was saved" (seed: u16, numbers: RouteNumbers, tolerance: Tolerance) {
+test "a plan reads back as it was saved" (
+  seed: u16,
+  numbers: RouteNumbers,
+  tolerance: Tolerance,
+  step: Step,
+) {
   var plan = Plan(bench.random_table(seed))
   plan.route_numbers = numbers
   plan.tolerance = tolerance
+  plan.step = step
   _ = plan.mark(seed % plan.layout.mounts.size)
   expect Plan.from_json(plan.to_json()) == plan
 }
@@ -42,9 +48,10 @@ const older_file: Str = embed "../examples/hong-ou-mandel.json"
 
 test "an older file gets the usual values" {
   expect not older_file.contains("bandwidth") and not older_file.contains("tolerance")
+  expect not older_file.contains("step")
   plan = Plan.from_json(older_file)
   expect plan.layout.mounts.filter_map(one => one.part.bandwidth()) == [10, 10, 10]
-  expect plan.tolerance == 2
+  expect plan.tolerance == 2 and plan.step == 0
 }
 
 fn complaint(from: Str, to: Str) -> Text {
