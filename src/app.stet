@@ -328,11 +328,12 @@ pub fn App.scan(self) -> Scan {
     @comparison.value is :paths(paths)
       and (paths.a, paths.b, paths.verdict) is (some(a), some(b), some(:matchable(move)))
       and result.tolerance == @plan.tolerance
+      and result.chosen_step == @plan.step
       and result.follows_advice(@light.layout, a.route, b.route, move)
       and result.finds_dip(@light.layout, a.route, b.route, move.slide)
   }
 
-  found = scan.find(@light.value, @comparison.value, @plan.tolerance)
+  found = scan.find(@light.value, @comparison.value, @plan.tolerance, @plan.step)
   proof scan.finds_dip_as_compared(found, shown(@plan.value, @held), @light.value)
   found
 }

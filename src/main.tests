@@ -524,6 +524,23 @@ test "a file with a bandwidth or a tolerance that's out of range is refused" wit
   on_machine(() => expect_refusal(example.replace(before, "{field}, {before}"), ""))
 }
 
+test "a step is there next time, and E goes by it" with scenarios {
+  on_machine(() => {
+    first = start_example()
+    press(first, "I5\rI2\rE", "Exported 1031 positions")
+    press(first, "uE", "Exported 413 positions")
+    rows = rows_in("scan.csv")
+    expect rows.size == 414
+      and [1, 207, 413].map(at => rows[at]) == ["64.101,-6.874", "65.131,-0.002", "66.161,6.869"]
+    quit(first)
+
+    second = start()
+    press(second, "i", "Scan T1 from 64.101 to 66.161 mm: 413 positions, 5 µm apart.")
+    press(second, "qI0\rE", "Exported 687 positions")
+    quit(second)
+  })
+}
+
 test "a file with a step that's out of range, or not whole, is refused" with scenarios {
   field = `"step": ` + each("1001", "-1", "2.5")
   on_machine(() => expect_refusal(example.replace(`"meeting"`, field + `, "meeting"`), `"step"`))
@@ -552,6 +569,8 @@ test "with no scan, E gives the reason and leaves an earlier one as it was" with
     ("F2", "xs", "Each way out of BS1 needs its own detector."),
     ("F2", "xs*", "A and B must enter a splitter by two faces, and leave it together."),
     ("T1", "l50\r", "No slide can match the paths."),
+    ("M1", "I5\rx", "A and B must both reach the meeting point."),
+    ("T1", "I8\r", "A step of 8 µm could miss the dip. Set it to 7 µm or less."),
   )
   on_machine(() => {
     process = start_example()

@@ -6,7 +6,7 @@ import ./light { Light }
 import ./matching { Move }
 import ./mounts { Bandwidth, Mm, Name, Slide }
 import ./outputs
-import ./plan { Plan, Tolerance }
+import ./plan { Plan, Step, Tolerance }
 import ./routes { Route }
 import ./sweep { Dip, Sweep }
 
@@ -20,6 +20,7 @@ pub type NoScan =
   | no_detectors(splitter: Name)
   | no_slide
   | too_narrow
+  | too_coarse(step: Int, widest: Int)
 
 pub fn NoScan.reason(self) -> Text {
   match self {
@@ -29,6 +30,8 @@ pub fn NoScan.reason(self) -> Text {
     :no_detectors(splitter) => "Each way out of {splitter} needs its own detector."
     :no_slide => "No slide can match the paths."
     :too_narrow => "The dip is too narrow to scan. Narrow the bandwidth."
+    :too_coarse(step, widest) =>
+      "A step of {step} µm could miss the dip. Set it to {widest} µm or less."
   }
 }
 
@@ -39,6 +42,7 @@ pub data Scan {
   slide: Name,
   dip: Dip,
   tolerance: Tolerance,
+  chosen_step: Step,
   gain: Int,
   gap: Int,
   sweep: Sweep,
@@ -52,15 +56,24 @@ pub spec fn Scan.follows_advice(self, layout: Layout, a: Route, b: Route, move: 
     and @gain != 0
     and @gain == 2000 * (b.passes(move.slide) - a.passes(move.slide))
     and @gap == matching.gap_at(a, b, move.slide, slide, move.to.units)
-    and @sweep.is_around(move.to.units, slide.travel.units, @gain.abs(), @dip, @tolerance)
+    and @sweep.is_around(
+      move.to.units,
+      slide.travel.units,
+      @gain.abs(),
+      @dip,
+      @tolerance,
+      @chosen_step,
+    )
+    and not @could_skip_dip()
 }
 
-pub fn find(light: Light, comparison: Comparison, tolerance: Tolerance) -> Scan {
+pub fn find(light: Light, comparison: Comparison, tolerance: Tolerance, step: Step) -> Scan {
   claim if succeeds {
     comparison is :paths(paths)
       and (paths.a, paths.b, paths.verdict) is (some(a), some(b), some(:matchable(move)))
       and result.follows_advice(light.layout, a.route, b.route, move)
       and result.tolerance == tolerance
+      and result.chosen_step == step
       and result.dip.color == a.route.arrival(light).color
       and result.dip.color == b.route.arrival(light).color
   }
@@ -86,16 +99,25 @@ pub fn find(light: Light, comparison: Comparison, tolerance: Tolerance) -> Scan 
   passed = (a.legs + b.legs).map(leg => leg.mount) + first.mounts + second.mounts
   dip = Dip { color: ray_a.color, bandwidth: narrowest(light.layout, paths.source, passed) }
   gain = (b.passes(move.slide) - a.passes(move.slide)) * lengths.per_slide_step
-  Scan {
+  scan = Scan {
     detectors: (all[first.detector].name, all[second.detector].name),
     slide: all[move.slide].name,
     dip,
     tolerance,
+    chosen_step: step,
     gain,
     gap: b.length() - a.length() + gain * (move.to - slide.position).units,
-    sweep: sweep.around(Slide { ..slide, position: move.to }, gain.abs(), dip, tolerance)
+    sweep: sweep.around(Slide { ..slide, position: move.to }, gain.abs(), dip, tolerance, step)
       else fail NoScan.too_narrow,
   }
+
+  if scan.could_skip_dip() { fail NoScan.too_coarse(step, dip.widest_step(gain.abs())) }
+  scan
+}
+
+// The true match is as far from the center as the gap that's left there, and the tolerance.
+fn Scan.could_skip_dip(self) -> Bool {
+  @sweep.could_skip(@gain.abs(), @dip, @gap.abs() + @tolerance.units * 1000)
 }
 
 // Of the source's bandwidth, and those of the filters among the mounts that its light has passed.
@@ -135,9 +157,10 @@ pub spec fn Scan.finds_dip(self, layout: Layout, a: Route, b: Route, index: Size
 
 pub fn Scan.lines(self) -> List<Text> {
   (first, last) = (@sweep.position(0), @sweep.position(@sweep.count() - 1))
+  reminder = if @chosen_step == 0 { "" } else { " Step set to {@chosen_step} µm." }
   [
     "Count coincidences between {@detectors.0} and {@detectors.1}.",
-    "Bandwidth {mounts.short(@dip.bandwidth)} nm. Tolerance {mounts.short(@tolerance)} mm.",
+    "Bandwidth {mounts.short(@dip.bandwidth)} nm. Tolerance {mounts.short(@tolerance)} mm.{reminder}",
     "The dip is {@dip.width_in_travel(@gain.abs())} µm wide in {@slide}'s travel.",
     "Scan {@slide} from {first} to {last} mm: {@counted()}, {@sweep.step.units} µm apart.",
   ]

@@ -160,6 +160,7 @@ test "with no scan, the page gives the first reason that applies" {
     (12, 5, "xs*", not_together),
   )
   var desk = with_example()
+  desk.press(each("", "I5\r", "I1000\r"))
 
   // Each comes before the reason that the slide is too short.
   if each(false, true) { desk.press_at(12, 13, "l50\r") }
@@ -181,6 +182,97 @@ test "a step of one micrometer is the least" {
   expect desk.page() == ["The dip is too narrow to scan. Narrow the bandwidth."]
   desk.press_at(12, 13, "l50\r")
   expect desk.page() == ["No slide can match the paths."]
+}
+
+test "a dip that's too narrow has no scan, whatever step is set" {
+  var desk = with_example()
+  for (column, row) in [(3, 15), (9, 7), (12, 5)] { desk.press_at(column, row, "l36.086\r") }
+  desk.press("I{each(1, 5, 1000)}\r")
+  expect desk.page() == ["The dip is too narrow to scan. Narrow the bandwidth."]
+}
+
+const page_by_5: List<Text> = [
+  "Count coincidences between D1 and D2.",
+  "Bandwidth 10 nm. Tolerance 2 mm. Step set to 5 µm.",
+  "The dip is 14.4 µm wide in T1's travel.",
+  "Scan T1 from 64.101 to 66.161 mm: 413 positions, 5 µm apart.",
+]
+
+test "the scan goes by the step that's set, and the panel is as before" {
+  var desk = with_example()
+  before = desk.press("")
+  expect desk.press("I5\r") == before and desk.page() == page_by_5
+  rows = desk.rows()
+  expect rows.size == 413
+  expect [rows[0], rows[206], rows[412]] == ["64.101,-6.874", "65.131,-0.002", "66.161,6.869"]
+}
+
+test "a step is undone, and 0 leaves it to the program again" {
+  var desk = with_example()
+  usual_rows = desk.rows()
+  desk.press("I5\rI2\r")
+  expect desk.page()[3] == "Scan T1 from 64.101 to 66.161 mm: 1031 positions, 2 µm apart."
+  desk.press("u")
+  expect desk.page() == page_by_5
+  desk.press("I0\r")
+  expect desk.page() == usual_page and desk.rows() == usual_rows
+}
+
+test "a wider dip is scanned by a longer step" {
+  var desk = with_example()
+  desk.press_at(12, 5, "l3\rI20\r")
+  expect desk.page()[3..] == ["Scan T1 from 64.031 to 66.231 mm: 111 positions, 20 µm apart."]
+}
+
+test "a scan by a set step is cut short at a stop" {
+  var desk = with_example()
+  desk.press_at(12, 13, "I5\rl65.5\r")
+  expect desk.page()[3..] == [
+    "Scan T1 from 64.101 to 65.496 mm: 280 positions, 5 µm apart.",
+    "CUT SHORT by 0.661 mm at the back stop.",
+  ]
+}
+
+test "a step is of the slide's travel, however often that's passed" {
+  var desk = with_double_pass()
+  desk.press("I2\r")
+  expect desk.page()[3..] == ["Scan T1 from 16.208 to 17.240 mm: 517 positions, 2 µm apart."]
+  desk.press("I4\r")
+  expect desk.page() == ["A step of 4 µm could miss the dip. Set it to 3 µm or less."]
+}
+
+test "a step of more than half the dip's width gives no scan, until the dip is wider" {
+  var desk = with_example()
+  desk.press("I7\r")
+  expect desk.page()[3..] == ["Scan T1 from 64.102 to 66.160 mm: 295 positions, 7 µm apart."]
+  step = each(8, 20, 1000)
+  desk.press("I{step}\r")
+  expect desk.page() == ["A step of {step} µm could miss the dip. Set it to 7 µm or less."]
+  desk.press_at(12, 5, "l0.1\r")
+  if step == 1000 {
+    expect desk.page() == ["A step of 1000 µm could miss the dip. Set it to 721 µm or less."]
+  } else {
+    expect desk.page()[3].ends_with(" {step} µm apart.")
+  }
+}
+
+// A quarter of the width is 7217 nm of path.
+test "any step will do while the advised position is sure to be near enough" {
+  var desk = with_example()
+  expect 217 < desk.app.scan().gap.abs() <= 1000
+  desk.press("I1000\ro0.006\r")
+  expect desk.page()[3..] == ["Scan T1 from 64.131 to 66.131 mm: 3 positions, 1000 µm apart."]
+  desk.press("o0.007\r")
+  expect desk.page() == ["A step of 1000 µm could miss the dip. Set it to 7 µm or less."]
+}
+
+test "a scan that's cut short goes by any step" {
+  var desk = with_example()
+  desk.press_at(12, 13, "I20\rl65.5\r")
+  expect desk.page()[3..] == [
+    "Scan T1 from 64.091 to 65.491 mm: 71 positions, 20 µm apart.",
+    "CUT SHORT by 0.671 mm at the back stop.",
+  ]
 }
 
 test "while a mount is carried, the page is about the table that's shown" {
@@ -288,12 +380,13 @@ fn by_hand(light: Light, paths: Paths) -> List<Text> {
 }
 
 table number_of(reason: NoScan) -> Int {
-  :not_met         => 1
-  :not_together    => 2
-  :two_colors      => 3
-  :no_detectors(_) => 4
-  :no_slide        => 5
-  :too_narrow      => 6
+  :not_met          => 1
+  :not_together     => 2
+  :two_colors       => 3
+  :no_detectors(_)  => 4
+  :no_slide         => 5
+  :too_narrow       => 6
+  :too_coarse(_, _) => 7
 }
 
 // Moves the slide to a row's position and traces the table again.
@@ -318,7 +411,7 @@ test "on random tables, the page is as worked out by hand, and tracing again giv
       if not plan.mark(meeting) { continue }
       compared = comparison.compare(plan, light)
       :paths(paths) = compared else panic("there's a source and a meeting point")
-      scan = find(light, compared, 2) catch reason {
+      scan = find(light, compared, 2, 0) catch reason {
         expect by_hand(light, paths) == ["{number_of(reason)}"]
         seen.increment("{number_of(reason)}")
         continue

@@ -2,7 +2,7 @@
 //
 // A `rate` is the nanometers of path difference that one micrometer of the slide's travel makes.
 import ./mounts { Bandwidth, Color, Mm, Slide }
-import ./plan { Tolerance }
+import ./plan { Step, Tolerance }
 
 part proofs/sweep
 
@@ -34,6 +34,15 @@ pub fn Dip.width_in_travel(self, rate: Int) -> Micrometers {
   Micrometers.from_ratio(top, bottom * rate, :half_up) else panic("a dip is under 11 mm wide")
 }
 
+// Half of its width in the slide's travel, rounded down. With positions this many micrometers
+// apart, whatever lies between two of them is within a quarter of the width of one.
+pub fn Dip.widest_step(self, rate: Int) -> Int {
+  require rate >= 1
+
+  (top, bottom) = @width()
+  top / (2 * bottom * rate)
+}
+
 // It takes `before` steps in front of `center` and `after` behind it, of the `wanted` on each side.
 // `past_front` and `past_back` are how far past each stop the farthest wanted position lies, or 0.
 pub data Sweep {
@@ -61,8 +70,17 @@ pub spec fn Sweep.micrometers_at(self, index: Int) -> Int {
 
 pub fn Sweep.is_cut_short(self) -> Bool { @past_front > 0 or @past_back > 0 }
 
-// The step is a quarter of the dip's width, rounded down, and the fewest are wanted that cover
-// enough. Just those are left out that are past a stop.
+// Whether a match that's up to `miss` nanometers of path from the center could be more than a
+// quarter of the dip's width from every position, with no CUT SHORT to warn of it.
+pub fn Sweep.could_skip(self, rate: Int, dip: Dip, miss: Int) -> Bool {
+  require rate >= 1
+
+  (top, bottom) = dip.width()
+  @step.units > dip.widest_step(rate) and 4 * miss * bottom > top and not @is_cut_short()
+}
+
+// The step is the chosen one, or else a quarter of the dip's width, rounded down. The fewest are
+// wanted that cover enough, and just those are left out that are past a stop.
 pub spec fn Sweep.is_around(
   self,
   center: Int,
@@ -70,12 +88,17 @@ pub spec fn Sweep.is_around(
   rate: Int,
   dip: Dip,
   tolerance: Tolerance,
+  chosen: Step,
 ) -> Bool {
   step = @step.units
   @center.units == center
     and step >= 1
-    and dip.is_within_quarter(step * rate)
-    and not dip.is_within_quarter((step + 1) * rate)
+    and dip.is_within_quarter(rate)
+    and (if chosen == 0 {
+      dip.is_within_quarter(step * rate) and not dip.is_within_quarter((step + 1) * rate)
+    } else {
+      step == chosen
+    })
     and covers(@wanted * step * rate, dip, tolerance)
     and not covers((@wanted - 1) * step * rate, dip, tolerance)
     and keeps_all_that_fit(@before, @wanted, step, center, @past_front.units)
@@ -92,18 +115,20 @@ spec fn keeps_all_that_fit(kept: Int, wanted: Int, step: Int, room: Int, past: I
     }
 }
 
-// The sweep around where the slide stands, or none if its step would be 0.
-pub fn around(slide: Slide, rate: Int, dip: Dip, tolerance: Tolerance) -> Sweep? {
+// The sweep around where the slide stands, or none if a quarter of the dip's width is under a
+// micrometer of travel.
+pub fn around(slide: Slide, rate: Int, dip: Dip, tolerance: Tolerance, chosen: Step) -> Sweep? {
   require rate >= 1
   claim (result is none) == not dip.is_within_quarter(rate)
   claim if result is some(sweep) {
-    sweep.is_around(slide.position.units, slide.travel.units, rate, dip, tolerance)
+    sweep.is_around(slide.position.units, slide.travel.units, rate, dip, tolerance, chosen)
   }
 
   (top, bottom) = dip.width()
-  step = top / (4 * bottom * rate)
-  if step == 0 { return none }
+  quarter = top / (4 * bottom * rate)
+  if quarter == 0 { return none }
 
+  step: Int = if chosen == 0 { quarter } else { chosen }
   wanted = (tolerance.units * 1000 * bottom + 2 * top).ceil_div(step * rate * bottom)
   (to_front, to_back) = (slide.position.units, slide.travel.units - slide.position.units)
   Sweep {

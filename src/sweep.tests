@@ -4,7 +4,7 @@ fn Sweep.positions(self) -> List<Mm> { List.filled_by(@count(), index => @positi
 
 // For 810 nm, on a slide that's passed once.
 fn usual(position: Position, travel: Travel, bandwidth: Bandwidth = 10) -> Sweep? {
-  around(Slide { travel, position }, 2000, Dip { color: :infrared, bandwidth }, 2)
+  around(Slide { travel, position }, 2000, Dip { color: :infrared, bandwidth }, 2, 0)
 }
 
 test "a sweep takes the same number of whole steps to each side" {
@@ -43,15 +43,18 @@ test "a sweep is the one that's worked out by hand" (
   passes: Passes,
   dip: Dip,
   tolerance: Tolerance,
+  typed: Step,
 ) {
+  chosen: Step = each(0, typed)
   width = 44 * dip.color.nanometers.pow(2) * 1000 / 100
   micrometer = 1000 * dip.bandwidth.units
   var step = 0, steps = 0
   while 4 * (step + 1) * 2 * passes * micrometer <= width { step += 1 }
-  found = around(slide, 2000 * passes, dip, tolerance)
+  found = around(slide, 2000 * passes, dip, tolerance, chosen)
   expect (found is none) == (step == 0)
   sweep = found else return
 
+  if chosen != 0 { step = chosen }
   while steps * step * 2 * passes * micrometer < tolerance.units * micrometer + 2 * width {
     steps += 1
   }

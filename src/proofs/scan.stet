@@ -38,6 +38,7 @@ proof fn advice_finds_dip(scan: Scan, layout: Layout, a: Route, b: Route, move: 
       scan.gain,
       scan.dip,
       scan.tolerance,
+      scan.chosen_step,
       scan.gap + error,
     )
   }

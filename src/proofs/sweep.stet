@@ -9,10 +9,11 @@ pub proof fn comes_near(
   gain: Int,
   dip: Dip,
   tolerance: Tolerance,
+  chosen: Step,
   miss: Int,
 ) {
   require gain != 0,
-    sweep.is_around(center, travel, gain.abs(), dip, tolerance),
+    sweep.is_around(center, travel, gain.abs(), dip, tolerance, chosen),
     not sweep.is_cut_short()
   require miss.abs() <= tolerance.units * 1000 + gain.abs()
   claim any index in 0..sweep.before + 1 + sweep.after {
