@@ -429,3 +429,71 @@ test "on random tables, the page is as worked out by hand, and tracing again giv
   // Each of the six reasons came up often, and so did a scan.
   expect seen.size == 7 and seen.all((_, times) => times > 50)
 }
+
+// Whether some table that's within the tolerance has its match more than a quarter of the dip's
+// width from every position. The worst are at the tolerance's ends, or midway between two
+// positions.
+fn misses_by_hand(scan: Scan) -> Bool {
+  gaps = List.filled_by(scan.sweep.count(), at => scan.gap_at(scan.sweep.position(at)))
+  most = scan.tolerance.units * 1000
+  midways = List.filled_by(gaps.size - 1, at => -(gaps[at] + gaps[at + 1]) / 2)
+  quarter = 110.0 * F64(scan.dip.color.nanometers).powi(2) / F64(scan.dip.bandwidth.units)
+  (midways.filter(error => error.abs() <= most) + [-most, most]).any(
+    error => gaps.all(gap => F64((gap + error).abs()) > quarter)
+  )
+}
+
+test "on random tables, a step is refused just when a scan by it could miss the dip unannounced" {
+  var seen = Map<Text, Int>()
+  for seed in 0..1500 {
+    var plan = Plan(disturbed_table(seed)), rng = random.new(u32(seed))
+    _ = plan.mark(7)
+    light = Light(plan.layout)
+    compared = comparison.compare(plan, light)
+    tolerance = Mm.units(rng.below([4, 30, 500][rng.below(3)]))
+    usual = find(light, compared, tolerance, 0) catch reason {
+      step = 1 + rng.below(1000)
+      _ = find(light, compared, tolerance, step) catch again {
+        expect again == reason
+        continue
+      }
+
+      panic("a step made a scan where there was none")
+    }
+
+    some(:slide(slide)) =
+      plan.layout.mounts.first_where(one => one.name == usual.slide)?.part else panic("it's there")
+    half = 2 * usual.sweep.step.units
+    for step in [1, half, half + 1, half + 2, 1 + rng.below(1000)].filter(one => one <= 1000) {
+      centered = Slide { ..slide, position: usual.sweep.center }
+      wished = Scan {
+        ..usual,
+        chosen_step: step,
+        sweep: sweep.around(centered, usual.gain.abs(), usual.dip, tolerance, step)
+          else panic("the dip is wide enough"),
+      }
+
+      is_harmful = not wished.sweep.is_cut_short() and misses_by_hand(wished)
+      scan = find(light, compared, tolerance, step) catch reason {
+        :too_coarse(_, widest) = reason else panic("there's a scan by the usual step")
+        expect is_harmful and widest < step
+        expect find(light, compared, tolerance, widest).sweep.step.units == widest
+        seen.increment("refused")
+        continue
+      }
+
+      expect not is_harmful and scan == wished
+      kind = if step <= half + 1 {
+        "short"
+      } else if scan.sweep.is_cut_short() {
+        "cut"
+      } else {
+        "near"
+      }
+
+      seen.increment(kind)
+    }
+  }
+
+  expect seen.size == 4 and seen.all((_, times) => times > 10)
+}
