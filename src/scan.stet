@@ -78,6 +78,9 @@ pub fn find(light: Light, comparison: Comparison, tolerance: Tolerance, step: St
       and result.dip.color == b.route.arrival(light).color
   }
 
+  // The program's own step is never refused, and a refusal always leaves a step that can be set.
+  claim if fails NoScan.too_coarse(refused, widest) { refused == step and 1 <= widest < step }
+
   :paths(paths) = comparison else fail NoScan.not_met
   (some(a), some(b)) = (paths.a?.route, paths.b?.route) else fail NoScan.not_met
   all = light.layout.mounts

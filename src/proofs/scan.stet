@@ -39,6 +39,7 @@ proof fn advice_finds_dip(scan: Scan, layout: Layout, a: Route, b: Route, move: 
       scan.dip,
       scan.tolerance,
       scan.chosen_step,
+      scan.gap.abs() + most,
       scan.gap + error,
     )
   }

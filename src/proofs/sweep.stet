@@ -10,20 +10,34 @@ pub proof fn comes_near(
   dip: Dip,
   tolerance: Tolerance,
   chosen: Step,
+  farthest: Int,
   miss: Int,
 ) {
   require gain != 0,
     sweep.is_around(center, travel, gain.abs(), dip, tolerance, chosen),
-    not sweep.is_cut_short()
-  require miss.abs() <= tolerance.units * 1000 + gain.abs()
+    not sweep.is_cut_short(),
+    not sweep.could_skip(gain.abs(), dip, farthest)
+  require miss.abs() <= farthest <= tolerance.units * 1000 + gain.abs()
   claim any index in 0..sweep.before + 1 + sweep.after {
     dip.is_within_quarter((miss + gain * (sweep.micrometers_at(index) - center)).abs())
   }
 
+  if dip.is_within_quarter(miss.abs()) {
+    prove sweep.micrometers_at(sweep.before) == center
+    return
+  }
+
+  // The nearest position is at most half a stride away, and a stride is at most half the width.
   stride = sweep.step.units * gain.abs()
+  (top, bottom) = dip.width()
+  prove 4 * farthest * bottom > top
+  prove 2 * stride * bottom <= top
   prove miss.abs() <= sweep.wanted * stride
-  steps = miss.abs() / stride
+  steps = miss.abs() / stride + if 2 * (miss.abs() % stride) > stride { 1 } else { 0 }
   prove steps <= sweep.wanted
+  left = (miss.abs() - steps * stride).abs()
+  prove 2 * left <= stride
+  prove dip.is_within_quarter(left)
   index = sweep.before + if (miss > 0) == (gain > 0) { -steps } else { steps }
-  prove (miss + gain * (sweep.micrometers_at(index) - center)).abs() == miss.abs() - steps * stride
+  prove (miss + gain * (sweep.micrometers_at(index) - center)).abs() == left
 }
