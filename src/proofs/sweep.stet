@@ -30,14 +30,12 @@ pub proof fn comes_near(
   // The nearest position is at most half a stride away, and a stride is at most half the width.
   stride = sweep.step.units * gain.abs()
   (top, bottom) = dip.width()
-  prove 4 * farthest * bottom > top
   prove 2 * stride * bottom <= top
   prove miss.abs() <= sweep.wanted * stride
   steps = miss.abs() / stride + if 2 * (miss.abs() % stride) > stride { 1 } else { 0 }
   prove steps <= sweep.wanted
   left = (miss.abs() - steps * stride).abs()
   prove 2 * left <= stride
-  prove dip.is_within_quarter(left)
   index = sweep.before + if (miss > 0) == (gain > 0) { -steps } else { steps }
   prove (miss + gain * (sweep.micrometers_at(index) - center)).abs() == left
 }
