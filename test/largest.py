@@ -122,6 +122,27 @@ with open("scan.csv", newline="") as file:
 assert [row["position_mm"] for row in rows] == [f"{at / 1000:.3f}" for at in range(312_491, 412_510)]
 assert [rows[at]["b_later_ps"] for at in (0, 50_009, -1)] == ["-333.624", "0.000", "333.624"]
 
+# The widest dip makes a longer scan still, once the step is set to 1 µm.
+widest = longest_scan()
+widest["mounts"][0]["part"].update(a="telecom", b="telecom", bandwidth=0.1)
+with open("wide.json", "w") as file:
+    json.dump(widest, file)
+
+program = subprocess.Popen([os.environ["PROGRAM"], "wide.json"], stdin=its_end, stdout=its_end)
+try:
+    press("", "MATCHABLE")
+    press("I1\ri\x0c", "from 301.929 to 423.071 mm: 121143 positions")
+    press("qE", "Exported 121143 positions")
+    os.write(terminal, b"q")
+    assert wait_for_exit() == 0
+finally:
+    program.kill()
+
+with open("scan.csv", newline="") as file:
+    rows = list(csv.DictReader(file))
+assert [row["position_mm"] for row in rows] == [f"{at / 1000:.3f}" for at in range(301_929, 423_072)]
+assert [rows[at]["b_later_ps"] for at in (0, 60_571, -1)] == ["-404.086", "0.000", "404.086"]
+
 # Each turn takes a while on this table, so a key that's held down piles up minutes of work.
 program = subprocess.Popen([os.environ["PROGRAM"], "lab.json"], stdin=its_end, stdout=its_end)
 try:
