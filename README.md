@@ -55,6 +55,7 @@ A file that doesn't exist yet starts as an empty table, of 24 by 18 holes unless
 | `i` | plan the scan that finds the dip |
 | `e` `E` | export the hole positions, or the scan |
 | `o` | set the tolerance, which is how far the built paths' difference may be off |
+| `I` | set the scan's step, in whole micrometers up to 1000, or 0 to leave it to the program |
 | `u` `U`, `?` | undo and redo, and all the keys |
 
 A `!` on the border flags a beam that leaves the table, and `∞` one that closes a loop.
@@ -73,6 +74,17 @@ The dip's width in path is taken as 0.44 × wavelength² ÷ bandwidth, with the 
 the source and the filters that its light goes through. That's an estimate, and the dip's depth
 isn't modeled. The scan covers the tolerance and two widths to each side of the advised position, in
 steps of a quarter of a width. It says CUT SHORT if a stop is in the way.
+
+`I` sets a step of your own, such as a round 5 µm, which is saved with the layout:
+
+    Bandwidth 10 nm. Tolerance 2 mm. Step set to 5 µm.
+    The dip is 14.4 µm wide in T1's travel.
+    Scan T1 from 64.101 to 66.161 mm: 413 positions, 5 µm apart.
+
+A step of more than half the dip's width could jump over it. There's then no scan, and the page says
+what step will do. Such a step is only taken if the tolerance is so small that the advised position
+is sure to be in the dip, or if the scan is CUT SHORT. A cut scan with such a step may miss the dip
+anywhere, and not just past the stop.
 
 `E` writes each position to scan.csv, or to the file that `--scan` names, with how many picoseconds
 later B would arrive than A. If you add a column of counts to that file, `E` won't replace it.
@@ -115,9 +127,11 @@ later B would arrive than A. If you add a column of counts to that file, `E` won
 - **The scan.** It's of the advised slide, around the advised position, for the table that's shown
   and its tolerance. No position is past a stop. Unless it's cut short, one is within a quarter of
   the dip's width of the true match, whenever the built paths' difference is off by at most the
-  tolerance. Its step and its length are those above, just the positions past a stop are left out,
-  and it's cut short exactly when there are any. Which bandwidth counts is only tested, against a
-  plain version, and so are which detectors are named and when there's a scan at all.
+  tolerance, and whatever step you've set. It goes by your step, or for 0 by a quarter of the width,
+  which is never refused as too long. Its length is as above, just the positions past a stop are
+  left out, and it's cut short exactly when there are any. Which bandwidth counts is only tested,
+  against a plain version, and so are which detectors are named and when there's a scan at all. That
+  includes that your step is only refused if it could really miss the dip.
 - **Nothing is stale.** After every edit, undo and redo, the beams and the comparison are those of
   the layout as it now is.
 - **Files.** Only saving and exporting write to the disk. An export is made from the layout whose
@@ -139,11 +153,11 @@ tracing is proved to finish.
 - The words and numbers on the scan's page, with its warnings, and the rows of both exports. On
   random tables, the holes are compared with those that are drawn, the scan's ends and count with
   the page's, and its delays with those found by moving the slide and tracing again.
-- That a bandwidth or a tolerance changes no beam, length or verdict.
-- That a saved layout reads back the same, with its choice of routes, bandwidths and tolerance, and
-  survives kills, power cuts, disk faults, a second window and an edit by hand.
+- That a bandwidth, a tolerance or a step changes no beam, length or verdict.
+- That a saved layout reads back the same, with its choice of routes, bandwidths, tolerance and step,
+  and survives kills, power cuts, disk faults, a second window and an edit by hand.
 - The example: that it gives the screen above, and that each detector sees both photons.
 
 ## What's checked as it runs
-- A length, a bandwidth, a tolerance, a name, an angle or a route's number that's typed or read from
-  a file is refused if it's out of range, and so is a slide's position past its travel.
+- A length, a bandwidth, a tolerance, a step, a name, an angle or a route's number that's typed or
+  read from a file is refused if it's out of range, and so is a slide's position past its travel.
