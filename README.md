@@ -124,23 +124,26 @@ later B would arrive than A. If you add a column of counts to that file, `E` won
 - **Leaving together.** The photons are found to leave apart exactly when both routes arrive at a
   splitter and have no way out of it in common. Which of the two warnings the panel then shows, and
   that it fits, is only tested.
-- **The scan.** It's of the advised slide, around the advised position, for the table that's shown
-  and its tolerance. No position is past a stop. Unless it's cut short, one is within a quarter of
-  the dip's width of the true match, whenever the built paths' difference is off by at most the
-  tolerance, and whatever step you've set. It goes by your step, or for 0 by a quarter of the width,
-  which is never refused as too long. Its length is as above, just the positions past a stop are
-  left out, and it's cut short exactly when there are any. Which bandwidth counts is only tested,
-  against a plain version, and so are which detectors are named and when there's a scan at all. That
-  includes that your step is only refused if it could really miss the dip.
+- **The scan.** It's of the advised slide, around the advised position, for the table that's shown.
+  It goes by your step, or for 0 by a quarter of the dip's width, and covers the tolerance and two
+  widths to each side. Only positions past a stop are left out, and it's cut short exactly when
+  there are any. When there's a scan at all, which detectors are named and which bandwidth sets the
+  dip's width are only tested.
+- **Finding the dip.** If a scan isn't cut short and your table is within the tolerance, one
+  position is within a quarter of the dip's width of the true match. The program's own step always
+  does that. Yours is checked each time, and gives no scan if it could miss. That it's never refused
+  needlessly is only tested. A scan that's cut short has no such promise, even between the stops.
 - **Nothing is stale.** After every edit, undo and redo, the beams and the comparison are those of
   the layout as it now is.
-- **Files.** Only saving and exporting write to the disk. An export is made from the layout whose
-  beams are shown, or from its scan. That's never done while a mount is carried, and only after
-  checks have found that it won't replace the layout's own file or other work. Telling other work
-  from an earlier export of the same kind is only tested. A changed layout only counts as saved once
-  a write has succeeded. If the last save fails, the layout is written to a copy that replaces
-  nothing, or else printed. That every way of leaving gets as far as that save is only tested, and
-  so is the copy's name.
+- **Exports.** An export is made from the layout whose beams are shown, or from its scan, and never
+  while a mount is carried. It's only written after two checks: that the file isn't the layout's
+  own, and that it holds no other work. That second check is only tested, and reads just the
+  headings, so it can miss counts or notes that you've added to an earlier export.
+- **Saving.** Only saving and exporting write to the disk. A changed layout only counts as saved
+  once a write has succeeded. If the save on leaving fails, the layout is written to a copy that
+  replaces nothing, or else printed. What a save writes is only tested, and so are the copy's name
+  and that every way of leaving gets as far as that save. A layout that's already saved isn't
+  written again on leaving, even if its file has since been deleted or replaced.
 
 The proofs are about work that finishes without a panic. They don't rule one out, and only the
 tracing is proved to finish.
