@@ -59,3 +59,52 @@ These are as README.md or NOTES.md describes them, or look deliberate, but could
   the keys while a mount is carried.
 - 40 sessions of 200 random keys, with resizes down to 1 by 1. None panicked, and each file opened
   again with the same beams.
+
+## 2027-01-07, a second review, of 173a9e9
+The code is the same as above, so those findings stand. This one looked at the terminal, signals,
+the command line, and the beams and routes. Everything was seen in the built program.
+
+### Bugs
+**1. Killing the program while its terminal is frozen loses NOT SAVED work, with no copy.** Open the
+example on a pseudo-terminal of 80 by 24, as test/hangup.py does. Run `echo >> lab.json`, press `=`,
+and wait for NOT SAVED. Stop reading the program's output, as a terminal that hangs does, but keep
+it open. Send 40 `Tab`s, 50 ms apart, and then SIGTERM, as `kill` or a shutdown would.
+
+- *Right:* lab.json.unsaved has T1 at 65.131 mm. Rule 7 in NOTES.md promises a copy of any work
+  that couldn't be saved, and Files says that this holds on leaving "by a key or a signal". The
+  folder can be written to.
+- *Seen:* the program ends by the signal about 35 seconds later. There's no lab.json.unsaved, and
+  lab.json has T1 at 25 mm. All the work since the last good save is gone.
+- With the output stopped by `tcflow(TCOOFF)`, it takes no keys, and SIGHUP does the same.
+- Saving stops too while the terminal is frozen, though a change is to be saved within a quarter of
+  a second. With an untouched file and the output unread, press `+` on T1 every 350 ms. The 14th
+  wasn't in the file 350 ms later, and was once the terminal had been closed.
+- The copy is made if the frozen terminal is closed instead, or reads again 5 seconds after the
+  signal. So this will be rare.
+
+### For the owner to decide
+1. **`E` does nothing on the scan's page, and doesn't say so.** In the example press `E`, set a step
+   of 5, and press `i` and `E`. The page has 413 positions, and scan.csv still has the old 687. A
+   test asks that the page take the keys, but that's where a user is likely to press `E`.
+2. **Two layouts share their exports.** Press `e` in the example. From the same folder, open a new
+   other.json, and press `m` and `e`. holes.csv is replaced without a question, as NOTES.md allows,
+   and nothing in it says which table it's for.
+3. **"Turn it by 90°" can't always be done with `r`.** In the example, make BS1 a 25 mm cube facing
+   45°, and put F2 on 12,6. The panel gives that advice, but `r` and `R` both say "it would overlap
+   F2", though it fits at 135°. It only works while the cube is carried: `Space`, `r`, `r`, `Space`.
+4. **Ctrl-Z right after an edit suspends the program before it saves.** After `=` and Ctrl-Z, the
+   file stays as it was while the job is stopped. It was saved when the terminal closed.
+
+### Tried, with nothing found
+- An independent model against every beam in `w`, the routes' numbers and lengths, the verdict and
+  holes.csv, on 450 random tables with loops, diagonals, all colors and several slides. About half
+  were first edited by random keys. All agreed, but for a tie of three slides, where the program
+  named the first placed, as NOTES.md says.
+- 25 runs of keys, sent one by one and all at once, which left the same files. Pasted text, keys
+  with Ctrl and Alt, and 18 odd ways to type a position, a travel and a tolerance.
+- SIGTERM, SIGHUP, SIGINT and SIGQUIT just after an edit. Ctrl-Z with NOT SAVED work, and then `fg`,
+  `bg`, `kill %1`, `exit` or closing the terminal. Each kept the work.
+- Odd, long and non-UTF-8 file names, a missing folder, a file's mode, a limit on file size, unknown
+  names in the JSON, and redirected input and output.
+- Routes 99 and 98 through a chain of slides and glass. An edit and an export took 0.2 seconds with
+  1,116 mounts, and 6 seconds and 650 MB with 16,952.
