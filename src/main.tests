@@ -478,9 +478,9 @@ fn tab_to(name: Str) -> Text {
   "\t".repeat(1 + (names_in(example).find(name) else panic("the example has no {name}")))
 }
 
-fn rows_in(name: Str) -> List<Text> {
-  (read_file(name) else panic("there's no {name}")).lines().map(line => "{line}")
-}
+fn contents_of(name: Str) -> Text { read_file(name) else panic("there's no {name}") }
+
+fn rows_in(name: Str) -> List<Text> { contents_of(name).lines().map(line => "{line}") }
 
 test "E writes the scan, and leaves the layout as it is" with scenarios {
   (arguments, name) = each(("", "scan.csv"), ("--scan dip.csv", "dip.csv"))
@@ -617,5 +617,63 @@ test "E does nothing while a mount is carried" with scenarios {
     press(process, tab_to("G1") + " E{right}", "Carrying G1 over hole 8,15")
     expect read_file("scan.csv") is none
     press(process, " E", "Exported 687 positions")
+  })
+}
+
+// As `paste -d,` or `sed` adds a column, after each line's CR.
+fn with_pasted_column(sheet: Str, cell: fn(Int) -> Text) -> Text {
+  var pasted = ""
+  for index, line in sheet.lines() { pasted.add("{line}\r,{cell(index)}\n") }
+  pasted
+}
+
+test "E leaves a scan alone once counts are in it, wherever they are" with scenarios {
+  on_machine(() => {
+    process = start_example()
+    press(process, "E", "Exported 687 positions")
+    sheet = contents_of("scan.csv")
+    counted = each(
+      with_pasted_column(sheet, row => if row == 0 { "counts" } else { "{5000 + row}" }),
+      sheet.replace("66.160,6.863", "66.160,6.863,5120"),
+      sheet + "counts\n5120\n",
+      sheet.replace("64.102,-6.867", "64.102,5120"),
+    )
+    write_file("scan.csv", counted)
+    press(process, "E", "Not exported: scan.csv isn't an earlier scan. Move it away first.")
+    expect read_file("scan.csv") == counted
+  })
+}
+
+test "e leaves the holes alone once a column, a cell or a note is added" with scenarios {
+  on_machine(() => {
+    process = start_example()
+    press(process, "e", "Exported 13 mounts")
+    sheet = contents_of("holes.csv")
+    of_m1 = sheet.lines()[3]
+    noted = each(
+      with_pasted_column(sheet, _ => "built"),
+      sheet.replace(of_m1, "{of_m1},built"),
+      sheet + "borrow two posts\n",
+      sheet + "borrow two posts,,,,,,,,\r\n",  // as a spreadsheet saves that line
+    )
+    write_file("holes.csv", noted)
+    press(process, "e", "Not exported: holes.csv isn't an earlier export. Move it away first.")
+    expect read_file("holes.csv") == noted
+  })
+}
+
+test "exports that are untouched, emptied or given LF line ends are replaced" with scenarios {
+  change = each(0..3)
+  on_machine(() => {
+    process = start_example()
+    press(process, "eE", "Exported 687 positions")
+    for name in ["holes.csv", "scan.csv"] {
+      if change == 1 { write_file(name, contents_of(name).replace("\r\n", "\n")) }
+      if change == 2 { write_file(name, "") }
+    }
+
+    press(process, "I5\r" + tab_to("F1") + "xE", "Exported 413 positions")
+    press(process, "e", "Exported 12 mounts")
+    expect rows_in("scan.csv").size == 1 + 413 and rows_in("holes.csv").size == 1 + 12
   })
 }
