@@ -677,3 +677,54 @@ test "exports that are untouched, emptied or given LF line ends are replaced" wi
     expect rows_in("scan.csv").size == 1 + 413 and rows_in("holes.csv").size == 1 + 12
   })
 }
+
+// What she may add to an export. A row is counted from the headings, round and round.
+type Addition =
+  | column(Text)
+  | column_without_heading(Text)
+  | pasted_column(Text)
+  | first_column(Text)
+  | cell(row: u8, Text)
+  | note(after_row: u8, Text)
+  | note_in_cells(after_row: u8, words: [Word; 9])
+
+type Word = blank | spare | mirror | posts
+
+fn with_addition(sheet: Str, addition: Addition) -> Text {
+  var lines = sheet.lines().map(line => "{line}")
+  match addition {
+    :column(text) => for edit line in lines { line.add(",{text}") }
+    :column_without_heading(text) => for edit line in lines[1..] { line.add(",{text}") }
+    :pasted_column(text) => return with_pasted_column(sheet, _ => copy text)
+    :first_column(text) => lines = lines.map(line => "{text},{line}")
+    :cell(row, text) => lines[row % lines.size].add(",{text}")
+    :note(row, text) => lines.insert(1 + row % lines.size, text)
+    :note_in_cells(row, words) => lines.insert(
+      1 + row % lines.size,
+      words.map(word => if word is :blank { "" } else { "{word.name}" }).join(","),
+    )
+  }
+
+  lines.join("\r\n") + "\r\n"
+}
+
+test "an export replaces its own earlier sheet, but never one with anything added" (
+  addition: Addition,
+  is_scan: Bool,
+  has_lf: Bool,
+) with scenarios {
+  (key, name) = if is_scan { ("E", "scan.csv") } else { ("e", "holes.csv") }
+  on_machine(() => {
+    process = start_example()
+    press(process, "o0\r{key}", "Exported")
+    sheet = contents_of(name)
+    added = with_addition(sheet, addition).replace("\r\n", if has_lf { "\n" } else { "\r\n" })
+    write_file(name, added)
+    press(process, key, "Not exported: {name} isn't an earlier")
+    expect read_file(name) == added
+
+    write_file(name, sheet.replace("\r\n", if has_lf { "\n" } else { "\r\n" }))
+    press(process, "{tab_to("G1")}x{key}", "Exported")
+    expect contents_of(name).lines() != sheet.lines()
+  })
+}
