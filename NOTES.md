@@ -6,6 +6,9 @@
    ticket doesn't name that rule, so it's kept: there's then no scan, and I'm told what step will do.
 2. Should such a step be refused when the scan is cut short, too? Rule 9 promises nothing then, so
    that scan goes by my step, as the ticket says, and only warns that it's cut short.
+3. Is every line of nine cells a row of holes.csv? The ticket says so, but a spreadsheet saves a
+   line of notes with nine cells too, and rule 11 protects that. So a row also needs whole numbers
+   for its column and row, and a file with any other line is refused.
 
 ## Rules that always hold
 1. Mounts never overlap, share a screw hole or hang over the table's edge, counting a cube's
@@ -23,6 +26,7 @@
 9. A scan never passes a stop. Unless it's called cut short, one of its positions is within a
    quarter of the dip's width of the true match, whenever my table is within the tolerance.
 10. The exported positions are those that the scan's page gives, for the layout as it now is.
+11. An export never replaces a file to which I've added a column or a line of notes.
 
 ## Other rules
 ### The table
@@ -109,7 +113,8 @@
   says why the save failed. The layout is only printed if that fails too. Either way the exit code
   is 1, unless a signal ended the program.
 - After a signal, keys that are still waiting are dropped, and the program has 30 seconds to finish.
-- An export replaces an earlier one of its own kind without asking, and knows it by its whole row of
-  headings. It never replaces any other file that has something in it, such as a scan with a column
-  of counts added. `e` and `E` do nothing while a mount is carried, and are refused while the layout
-  has no file.
+- An export only replaces a file that's empty or has just its own form, and does so without asking.
+  That's its headings, and then only rows of its own cells, from any layout: two numbers with three
+  decimals each for a scan, and nine cells that give a hole for the holes. Lines end in CRLF or LF,
+  and the last needs no end. Any other file is refused and left as it is, even for a blank line.
+- `e` and `E` do nothing while a mount is carried, and are refused while the layout has no file.

@@ -87,12 +87,17 @@ is sure to be in the dip, or if the scan is CUT SHORT. A cut scan with such a st
 anywhere, and not just past the stop.
 
 `E` writes each position to scan.csv, or to the file that `--scan` names, with how many picoseconds
-later B would arrive than A. If you add a column of counts to that file, `E` won't replace it.
+later B would arrive than A. If you add a column of counts or a line of notes to that file, `E`
+won't replace it. The same goes for `e` and holes.csv.
 
 ## Limits
 - Only one slide closes a difference. A slide is two mirrors on one stage, so 1 mm of travel adds
   2 mm of path.
 - The file isn't watched between saves. A change from outside is only noticed at the next one.
+- An earlier export is known by its form: its headings, and then only rows of two numbers with three
+  decimals each, or of nine cells that give a hole. A change inside a cell that keeps this form, such
+  as a word in a mirror's empty settings, can't be told, and the next export replaces it. So it does
+  a row that you've added in just that form.
 - Air's index is 1 for every color.
 - Holes are 25 mm apart, all glass is N-BK7, and a cube is 25 mm at most.
 - Brightness and polarization aren't modeled.
@@ -137,8 +142,8 @@ later B would arrive than A. If you add a column of counts to that file, `E` won
   the layout as it now is.
 - **Exports.** An export is made from the layout whose beams are shown, or from its scan, and never
   while a mount is carried. It's only written after two checks: that the file isn't the layout's
-  own, and that it holds no other work. That second check is only tested, and reads just the
-  headings, so it can miss counts or notes that you've added to an earlier export.
+  own, and that it holds no other work. What that second check finds is only tested, with
+  columns, cells and notes of many kinds added to both exports.
 - **Saving.** Only saving and exporting write to the disk. A changed layout only counts as saved
   once a write has succeeded. If the save on leaving fails, the layout is written to a copy that
   replaces nothing, or else printed. What a save writes is only tested, and so are the copy's name

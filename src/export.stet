@@ -24,6 +24,30 @@ pub fn Sheet.first_row(self) -> Text {
   }
 }
 
+// Whether the text is this kind's headings, and then only rows of its own cells, from any layout.
+pub fn Sheet.is_form_of(self, text: Str) -> Bool {
+  lines = text.lines()
+  lines.first() == @first_row() and lines[1..].all(line => @is_own_row(line))
+}
+
+fn Sheet.is_own_row(self, line: Str) -> Bool {
+  [cells] = (csv.rows(line, ',') catch _ { return false }) else return false
+  match self {
+    // A spreadsheet pads a line of notes to nine cells, so a row also has to give a hole.
+    :holes => cells.size == hole_headings.size and is_digits(cells[2]) and is_digits(cells[3])
+    :scan => cells.size == scan_headings.size and cells.all(cell => has_three_decimals(cell))
+  }
+}
+
+fn is_digits(text: Str) -> Bool {
+  not text.is_empty() and text.bytes.all(byte => byte.is_digit())
+}
+
+fn has_three_decimals(cell: Str) -> Bool {
+  (whole, some(decimals)) = cell.trim_prefix("-").cut('.') else return false
+  is_digits(whole) and is_digits(decimals) and decimals.size == 3
+}
+
 // Millimeters are measured from hole 1,1.
 pub fn to_csv(layout: Layout) -> Text {
   var sheet = csv.Writer.for_people(',')

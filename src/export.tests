@@ -101,3 +101,42 @@ test "the exported holes are just those that are drawn with a mount on them" (se
     expect (line.x_mm, line.y_mm) == (25 * line.column - 25, 25 * line.row - 25)
   }
 }
+
+test "any table's holes have the form of the holes, and not of a scan" (seed: u16) {
+  text = to_csv(bench.random_table(seed)).replace("\r\n", each("\r\n", "\n"))
+  expect Sheet.holes.is_form_of(text) and not Sheet.scan.is_form_of(text)
+}
+
+test "a scan's row is two numbers with three decimals each" {
+  (rows, is_own) = each(
+    ("", true),
+    ("0.000,-404.086\r\n600.000,0.000\n", true),
+    ("64.102,-6.867", true),
+    ("64.102,-6.867\n\n", false),
+    ("64.102,-6.867\r64.105,-6.847\n", false),
+    ("64.102\n", false),
+    ("64.102,\n", false),
+    ("64.102,-6.867,\n", false),
+    ("64.102,-6.867 \n", false),
+    ("64.102,-6.86\n", false),
+    ("64.102,-6.8675\n", false),
+    ("64.102,--6.867\n", false),
+    ("64.102,.867\n", false),
+    ("64.102,1.2e3\n", false),
+    ("64,-6.867\n", false),
+  )
+  expect Sheet.scan.is_form_of("position_mm,b_later_ps\r\n" + rows) == is_own
+}
+
+test "a row of the holes is one line of nine cells, whatever the last of them says" {
+  (settings, is_own) = each(
+    ("", true),
+    ("built", true),
+    (`"built, 3 ""posts"""`, true),
+    ("built, 3 posts", false),
+    (`"built`, false),
+    ("\"built\nborrow two posts\"", false),
+  )
+  row = `M1,mirror,3,9,50,200,135,"(3,9)",` + settings
+  expect Sheet.holes.is_form_of("{Sheet.holes.first_row()}\n{row}\n") == is_own
+}

@@ -55,16 +55,15 @@ fn save(path: Path, edit state: State) {
 }
 
 // Whether there's a file that holds anything but an export of this kind, such as another table's
-// layout.
+// layout, or a scan with counts added.
 fn holds_other_work(path: Path, sheet: Sheet) -> Bool {
   stat = io.stat(path) else return false
   if stat.kind is not :file or stat.size == 0 { return false }
 
-  // One more byte tells whether the row ends there, or the user has added a column to it.
-  first_row = sheet.first_row()
-  start = io.open(path).read_exact(0, min(stat.size, first_row.size + 1)) else return true
-  rest = start.strip_prefix(first_row) else return true
-  rest is not [] | ['\r'] | ['\n']
+  // A file of some other kind may be huge, so it's only read on if it starts like an export.
+  (file, first_row) = (io.open(path), sheet.first_row())
+  if file.read_exact(0, first_row.size) != first_row.bytes { return true }
+  not sheet.is_form_of(file.read_all().utf8() else return true)
 }
 
 // Returns why it wasn't written, or none if it was.

@@ -419,7 +419,9 @@ test "on random tables, the page is as worked out by hand, and tracing again giv
 
       expect by_hand(light, paths) == scan.lines()[..2]
       seen.increment("scan")
-      rows = export.scan_to_csv(scan).lines()[1..].map(row => "{row}")
+      sheet = export.scan_to_csv(scan)
+      expect export.Sheet.scan.is_form_of(sheet)
+      rows = sheet.lines()[1..].map(row => "{row}")
       (first, last) = (rows[0].cut(',').0, rows[rows.size - 1].cut(',').0)
       expect scan.lines()[3].contains("from {first} to {last} mm: {rows.size} positions")
       for at in [0, rows.size / 3, rows.size - 1] { expect_true_delay(plan, scan, rows[at]) }
