@@ -571,6 +571,8 @@ test "with no scan, E gives the reason and leaves an earlier one as it was" with
     ("T1", "l50\r", "No slide can match the paths."),
     ("M1", "I5\rx", "A and B must both reach the meeting point."),
     ("T1", "I8\r", "A step of 8 µm could miss the dip. Set it to 7 µm or less."),
+    ("T1", "l65.5\rI8\r", "A step of 8 µm could miss the dip. Set it to 7 µm or less."),
+    ("T1", "l65.5\rI100\r", "A step of 100 µm could miss the dip. Set it to 7 µm or less."),
   )
   on_machine(() => {
     process = start_example()

@@ -266,13 +266,32 @@ test "any step will do while the advised position is sure to be near enough" {
   expect desk.page() == ["A step of 1000 µm could miss the dip. Set it to 7 µm or less."]
 }
 
-test "a scan that's cut short goes by any step" {
+test "a step that could miss the dip is refused, though a stop is in the way" {
+  (travel, step) = each(("65.5", 8), ("65.5", 20), ("65.5", 100), ("67", 900), ("67", 1000))
   var desk = with_example()
-  desk.press_at(12, 13, "I20\rl65.5\r")
+  desk.press_at(12, 13, "l{travel}\rI{step}\r")
+  expect desk.page() == ["A step of {step} µm could miss the dip. Set it to 7 µm or less."]
+}
+
+test "a scan that's cut short goes by the step that's advised" {
+  var desk = with_example()
+  desk.press_at(12, 13, "l65.5\rI7\r")
   expect desk.page()[3..] == [
-    "Scan T1 from 64.091 to 65.491 mm: 71 positions, 20 µm apart.",
-    "CUT SHORT by 0.671 mm at the back stop.",
+    "Scan T1 from 64.102 to 65.495 mm: 200 positions, 7 µm apart.",
+    "CUT SHORT by 0.660 mm at the back stop.",
   ]
+}
+
+test "a scan that's cut short goes by a long step while the advised position is near enough" {
+  var desk = with_example()
+  desk.press_at(12, 13, "l65.2\rI100\ro0.006\r")
+  expect desk.page()[3..] == [
+    "Scan T1 from 65.031 to 65.131 mm: 2 positions, 100 µm apart.",
+    "CUT SHORT by 0.031 mm at the back stop.",
+  ]
+
+  desk.press("o0.008\r")
+  expect desk.page() == ["A step of 100 µm could miss the dip. Set it to 7 µm or less."]
 }
 
 test "while a mount is carried, the page is about the table that's shown" {
