@@ -139,8 +139,9 @@ fn narrowest(layout: Layout, source: Size, passed: [Size]) -> Bandwidth {
 pub fn Scan.gap_at(self, position: Mm) -> Int { @gap + @gain * (position - @sweep.center).units }
 
 // What a scan is for, said of the two routes and the slide at `index`. No position is past a stop,
-// and each has its true gap. Unless the scan is cut short, one is within a quarter of the dip's
-// width of the match, if the built paths' difference is off by at most the tolerance.
+// and each has its true gap. If the built paths' difference is off by at most the tolerance, one is
+// within a quarter of the dip's width of the match. A scan that's cut short only promises that of a
+// match between its ends.
 pub spec fn Scan.finds_dip(self, layout: Layout, a: Route, b: Route, index: Size) -> Bool {
   some(:slide(slide)) = layout.mounts.get(index)?.part else return false
   (count, most) = (@sweep.before + 1 + @sweep.after, @tolerance.units * 1000)
@@ -149,13 +150,17 @@ pub spec fn Scan.finds_dip(self, layout: Layout, a: Route, b: Route, index: Size
       @gap + @gain * (position - @sweep.center.units)
         == matching.gap_at(a, b, index, slide, position)
     })
-    and (@sweep.is_cut_short() or every error in -most..most + 1 {
-      any at in 0..count {
-        @dip.is_within_quarter(
-          (matching.gap_at(a, b, index, slide, @sweep.micrometers_at(at)) + error).abs()
-        )
+    and every error in -most..most + 1 {
+      first = matching.gap_at(a, b, index, slide, @sweep.micrometers_at(0)) + error
+      last = matching.gap_at(a, b, index, slide, @sweep.micrometers_at(count - 1)) + error
+      if not @sweep.is_cut_short() or min(first, last) <= 0 <= max(first, last) {
+        any at in 0..count {
+          @dip.is_within_quarter(
+            (matching.gap_at(a, b, index, slide, @sweep.micrometers_at(at)) + error).abs()
+          )
+        }
       }
-    })
+    }
 }
 
 pub fn Scan.lines(self) -> List<Text> {

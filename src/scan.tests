@@ -464,7 +464,7 @@ fn misses_by_hand(scan: Scan) -> Bool {
   )
 }
 
-test "on random tables, a step is refused just when a scan by it could miss the dip unannounced" {
+test "on random tables, a step is refused just when a scan by it could miss the dip" {
   var seen = Map<Text, Int>()
   for seed in 0..1500 {
     var plan = Plan(disturbed_table(seed)), rng = random.new(u32(seed))
@@ -494,27 +494,24 @@ test "on random tables, a step is refused just when a scan by it could miss the 
           else panic("the dip is wide enough"),
       }
 
-      is_harmful = not wished.sweep.is_cut_short() and misses_by_hand(wished)
+      // A stop makes no difference, so the step is judged as if the slide had none.
+      (wanted, is_cut) = (wished.sweep.wanted, wished.sweep.is_cut_short())
+      whole = Sweep { ..wished.sweep, before: wanted, after: wanted }
+      is_harmful = misses_by_hand(Scan { ..wished, sweep: whole })
       scan = find(light, compared, tolerance, step) catch reason {
         :too_coarse(_, widest) = reason else panic("there's a scan by the usual step")
         expect is_harmful and widest < step
         expect find(light, compared, tolerance, widest).sweep.step.units == widest
-        seen.increment("refused")
+        seen.increment(if is_cut { "cut and refused" } else { "refused" })
         continue
       }
 
       expect not is_harmful and scan == wished
-      kind = if step <= half + 1 {
-        "short"
-      } else if scan.sweep.is_cut_short() {
-        "cut"
-      } else {
-        "near"
-      }
+      kind = if step <= half + 1 { "short" } else if is_cut { "cut and near" } else { "near" }
 
       seen.increment(kind)
     }
   }
 
-  expect seen.size == 4 and seen.all((_, times) => times > 10)
+  expect seen.size == 5 and seen.all((_, times) => times > 10)
 }
