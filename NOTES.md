@@ -1,12 +1,7 @@
 # Notes
 
 ## Open questions
-1. Should a step that could miss the dip be allowed? The ticket has any scan go by my step, but
-   one of more than half the dip's width (8 µm or more, in the example) can break rule 9. The
-   ticket doesn't name that rule, so it's kept: there's then no scan, and I'm told what step will do.
-2. Should such a step be refused when the scan is cut short, too? Rule 9 promises nothing then, so
-   that scan goes by my step, as the ticket says, and only warns that it's cut short.
-3. Is every line of nine cells a row of holes.csv? The ticket says so, but a spreadsheet saves a
+1. Is every line of nine cells a row of holes.csv? The ticket says so, but a spreadsheet saves a
    line of notes with nine cells too, and rule 11 protects that. So a row also needs whole numbers
    for its column and row, and a file with any other line is refused.
 
@@ -23,8 +18,9 @@
 7. When I leave, any work that couldn't be saved is in a copy that replaced nothing, or else is
    printed.
 8. At a meeting splitter, I'm warned exactly when the two compared routes have no way out in common.
-9. A scan never passes a stop. Unless it's called cut short, one of its positions is within a
-   quarter of the dip's width of the true match, whenever my table is within the tolerance.
+9. A scan never passes a stop. Whenever my table is within the tolerance, one of its positions is
+   within a quarter of the dip's width of the true match. If it's called cut short, that holds when
+   the true match lies between its ends.
 10. The exported positions are those that the scan's page gives, for the layout as it now is.
 11. An export never replaces a file to which I've added a column or a line of notes.
 
@@ -83,9 +79,9 @@
   4. The light from each way out reaches a detector of its own, without meeting a splitter again.
   5. A slide can match the paths.
   6. A quarter of the dip's width is at least 1 µm of travel, whatever step is set.
-  7. The step that I've set keeps rule 9. It does if it's at most half the dip's width, if the
-     tolerance is so small that the advised position is always near enough, or if the scan is cut
-     short. Otherwise I'm told the largest step that's at most half the width.
+  7. The step that I've set can't miss the dip, whether or not a stop is in the way. It can't if it's
+     at most half the dip's width, or if the tolerance is so small that the advised position is
+     always near enough. Otherwise I'm told the largest step that's at most half the width.
 - The bandwidth that counts is the narrowest of the compared source's, and of the filters on the two
   routes or on the ways to the two detectors. Those are named in the order that they were placed.
 - The advised slide is scanned by the layout's step, and the page's second line says that it's set.

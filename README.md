@@ -82,9 +82,8 @@ steps of a quarter of a width. It says CUT SHORT if a stop is in the way.
     Scan T1 from 64.101 to 66.161 mm: 413 positions, 5 µm apart.
 
 A step of more than half the dip's width could jump over it. There's then no scan, and the page says
-what step will do. Such a step is only taken if the tolerance is so small that the advised position
-is sure to be in the dip, or if the scan is CUT SHORT. A cut scan with such a step may miss the dip
-anywhere, and not just past the stop.
+what step will do, whether or not a stop is in the way. Such a step is only taken if the tolerance is
+so small that the advised position is sure to be in the dip.
 
 `E` writes each position to scan.csv, or to the file that `--scan` names, with how many picoseconds
 later B would arrive than A. If you add a column of counts or a line of notes to that file, `E`
@@ -134,10 +133,10 @@ won't replace it. The same goes for `e` and holes.csv.
   widths to each side. Only positions past a stop are left out, and it's cut short exactly when
   there are any. When there's a scan at all, which detectors are named and which bandwidth sets the
   dip's width are only tested.
-- **Finding the dip.** If a scan isn't cut short and your table is within the tolerance, one
-  position is within a quarter of the dip's width of the true match. The program's own step always
-  does that. Yours is checked each time, and gives no scan if it could miss. That it's never refused
-  needlessly is only tested. A scan that's cut short has no such promise, even between the stops.
+- **Finding the dip.** If your table is within the tolerance, one position is within a quarter of
+  the dip's width of the true match. For a scan that's cut short, that's if the true match lies
+  between its ends. The program's own step always does that. Yours is checked each time, and gives
+  no scan if it could miss. That it's only refused when a whole scan by it could miss is only tested.
 - **Nothing is stale.** After every edit, undo and redo, the beams and the comparison are those of
   the layout as it now is.
 - **Exports.** An export is made from the layout whose beams are shown, or from its scan, and never

@@ -485,7 +485,9 @@ test "on random tables, a step is refused just when a scan by it could miss the 
     some(:slide(slide)) =
       plan.layout.mounts.first_where(one => one.name == usual.slide)?.part else panic("it's there")
     half = 2 * usual.sweep.step.units
-    for step in [1, half, half + 1, half + 2, 1 + rng.below(1000)].filter(one => one <= 1000) {
+    for step in [1, half, half + 1, half + 2, 1 + rng.below(1000), 1000].filter(
+      one => one <= 1000
+    ) {
       centered = Slide { ..slide, position: usual.sweep.center }
       wished = Scan {
         ..usual,

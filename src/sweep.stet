@@ -71,12 +71,12 @@ pub spec fn Sweep.micrometers_at(self, index: Int) -> Int {
 pub fn Sweep.is_cut_short(self) -> Bool { @past_front > 0 or @past_back > 0 }
 
 // Whether a match that's up to `farthest` nanometers of path from the center could be more than a
-// quarter of the dip's width from every position, with no CUT SHORT to warn of it.
+// quarter of the dip's width from every position, wherever the stops are.
 pub fn Sweep.could_skip(self, rate: Int, dip: Dip, farthest: Int) -> Bool {
   require rate >= 1
 
   (top, bottom) = dip.width()
-  @step.units > dip.widest_step(rate) and 4 * farthest * bottom > top and not @is_cut_short()
+  @step.units > dip.widest_step(rate) and 4 * farthest * bottom > top
 }
 
 // The step is the chosen one, or else a quarter of the dip's width, rounded down. The fewest are

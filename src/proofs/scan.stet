@@ -23,24 +23,27 @@ proof fn advice_finds_dip(scan: Scan, layout: Layout, a: Route, b: Route, move: 
   :slide(slide) = layout.mounts[move.slide].part else return
   (center, travel, most) = (move.to.units, slide.travel.units, scan.tolerance.units * 1000)
 
-  if scan.sweep.is_cut_short() { return }
   prove every error in -most..most + 1 {
-    any at in 0..scan.sweep.before + 1 + scan.sweep.after {
-      scan.dip.is_within_quarter(
-        (matching.gap_at(a, b, move.slide, slide, scan.sweep.micrometers_at(at)) + error).abs()
-      )
+    if not scan.sweep.is_cut_short() or scan.sweep.spans(scan.gain, scan.gap + error) {
+      any at in 0..scan.sweep.before + 1 + scan.sweep.after {
+        scan.dip.is_within_quarter(
+          (matching.gap_at(a, b, move.slide, slide, scan.sweep.micrometers_at(at)) + error).abs()
+        )
+      }
     }
   } by {
-    sweep.comes_near(
-      scan.sweep,
-      center,
-      travel,
-      scan.gain,
-      scan.dip,
-      scan.tolerance,
-      scan.chosen_step,
-      scan.gap.abs() + most,
-      scan.gap + error,
-    )
+    if not scan.sweep.is_cut_short() or scan.sweep.spans(scan.gain, scan.gap + error) {
+      sweep.comes_near(
+        scan.sweep,
+        center,
+        travel,
+        scan.gain,
+        scan.dip,
+        scan.tolerance,
+        scan.chosen_step,
+        scan.gap.abs() + most,
+        scan.gap + error,
+      )
+    }
   }
 }

@@ -1,6 +1,12 @@
 // Why a sweep comes near a match that's within the tolerance.
 part of sweep
 
+// The gap goes through 0 between the first position and the last, if it's `miss` at the center.
+pub spec fn Sweep.spans(self, gain: Int, miss: Int) -> Bool {
+  (first, last) = (miss - gain * @step.units * @before, miss + gain * @step.units * @after)
+  min(first, last) <= 0 <= max(first, last)
+}
+
 // The center may miss the match by the tolerance, and by the micrometer that it's rounded to.
 pub proof fn comes_near(
   sweep: Sweep,
@@ -15,7 +21,7 @@ pub proof fn comes_near(
 ) {
   require gain != 0,
     sweep.is_around(center, travel, gain.abs(), dip, tolerance, chosen),
-    not sweep.is_cut_short(),
+    not sweep.is_cut_short() or sweep.spans(gain, miss),
     not sweep.could_skip(gain.abs(), dip, farthest)
   require miss.abs() <= farthest <= tolerance.units * 1000 + gain.abs()
   claim any index in 0..sweep.before + 1 + sweep.after {
@@ -31,11 +37,22 @@ pub proof fn comes_near(
   stride = sweep.step.units * gain.abs()
   (top, bottom) = dip.width()
   prove 2 * stride * bottom <= top
-  prove miss.abs() <= sweep.wanted * stride
+  is_in_front = (miss > 0) == (gain > 0)
+  kept = if is_in_front { sweep.before } else { sweep.after }
+  if sweep.is_cut_short() {
+    prove miss.abs() <= kept * stride by {
+      cases miss > 0
+      cases gain > 0
+    }
+  } else {
+    prove miss.abs() <= sweep.wanted * stride
+    prove kept == sweep.wanted
+  }
+
   steps = miss.abs() / stride + if 2 * (miss.abs() % stride) > stride { 1 } else { 0 }
-  prove steps <= sweep.wanted
+  prove steps <= kept
   left = (miss.abs() - steps * stride).abs()
   prove 2 * left <= stride
-  index = sweep.before + if (miss > 0) == (gain > 0) { -steps } else { steps }
+  index = sweep.before + if is_in_front { -steps } else { steps }
   prove (miss + gain * (sweep.micrometers_at(index) - center)).abs() == left
 }
