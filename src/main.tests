@@ -730,3 +730,44 @@ test "an export replaces its own earlier sheet, but never one with anything adde
     expect contents_of(name).lines() != sheet.lines()
   })
 }
+
+// The example, with a second route for A that's 50 mm longer.
+fn example_with_detour() -> Text {
+  var plan = Plan.from_json(example) catch invalid { panic("{invalid.reason}") }
+  for one in [
+    bench.mount("BS2", 10, 15, 6, bench.cube_of(12.7)),
+    bench.mount("BS3", 14, 15, 2, bench.cube_of(12.7)),
+    bench.mount("M6", 10, 16, 14, :mirror),
+    bench.mount("M7", 14, 16, 10, :mirror),
+  ] {
+    plan.add(one) catch refusal { panic("{refusal.reason()}") }
+  }
+
+  plan.to_json()
+}
+
+test "undoing the loss of the source or the meeting point brings back the matched route"
+    with scenarios {
+  (name, key) = each(("BS1", "x"), ("S1", "x"), ("D1", "*"))
+  on_machine(() => {
+    write_file("lab.json", example_with_detour())
+    process = start()
+    press(process, "a=", "Leave T1 at 96.815 mm.")
+    process.type_text(tab_to(name) + key)
+    _ = tasks.sleep(1s)
+    expect not screen(process).contains("S1 to BS1")
+    press(process, "u", "S1 to BS1")
+    if key == "*" {
+      press(process, "U", "S1 to D1")
+      expect screen(process).contains(routes("1+", "1"))
+      press(process, "u", "S1 to BS1")
+    }
+
+    for text in [routes("2", "1"), "MATCHED"] { expect screen(process).contains(text) }
+    press(process, "i", "Scan T1 from 95.786 to 97.844 mm")
+    press(process, "q", "q quit")
+    quit(process)
+    saved = Plan.from_json(contents_of("lab.json")) catch invalid { panic("{invalid.reason}") }
+    expect (saved.route_numbers.a, saved.route_numbers.b) == (2, 1)
+  })
+}
