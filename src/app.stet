@@ -9,6 +9,8 @@ import ./placing
 import ./plan { Plan, RouteNumbers, max_route_number }
 import ./scan { Scan }
 
+part proofs/app
+
 pub type Notice = done(Text) | warned(Text) | refused(Text)
 
 // A field of the selected mount, or the plan's tolerance or step.

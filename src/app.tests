@@ -17,15 +17,20 @@ fn App.compared_names(self) -> (Text, Text)? {
   ("{@light.layout.mounts[paths.source].name}", "{@light.layout.mounts[paths.meeting].name}")
 }
 
-test "the chosen routes last just as long as the same two mounts are compared" {
-  var kept = 0, dropped = 0
+test "the chosen routes last while the same two mounts are compared, and come back with them" {
+  var kept = 0, dropped = 0, brought_back = 0
   for seed in 0..400 {
     var app = busy_app(seed), rng = random.new(u32(seed))
+
+    // The routes that were chosen when each point of the history was last left.
+    var left_with = Map<Int, RouteNumbers>()
     for _ in 0..60 {
       app.change_route(if rng.below(2) == 0 { :a } else { :b }, is_longer: true)
       (names, numbers) = (app.compared_names(), app.plan.route_numbers)
+      left_with[app.past.size] = numbers
       for _ in 0..rng.below(4) { app.jump(is_backward: rng.below(2) == 0) }
-      match rng.below(8) {
+      action = rng.below(8)
+      match action {
         0 => app.undo()
         1 => app.redo()
         2 => app.remove()
@@ -33,15 +38,20 @@ test "the chosen routes last just as long as the same two mounts are compared" {
         else => app.mark()
       }
 
-      is_same = app.compared_names() == names
-      expect app.plan.route_numbers == if is_same { numbers } else { RouteNumbers {} }
-      if numbers != RouteNumbers {} {
-        if is_same { kept += 1 } else { dropped += 1 }
+      if app.compared_names() == names {
+        expect app.plan.route_numbers == numbers
+        if numbers != RouteNumbers {} { kept += 1 }
+      } else if action <= 1 {
+        expect app.plan.route_numbers == left_with.get(app.past.size)
+        if app.plan.route_numbers != RouteNumbers {} { brought_back += 1 }
+      } else {
+        expect app.plan.route_numbers == RouteNumbers {}
+        if numbers != RouteNumbers {} { dropped += 1 }
       }
     }
   }
 
-  expect kept > 100 and dropped > 100
+  expect kept > 100 and dropped > 100 and brought_back > 100
 }
 
 test "a bandwidth, a tolerance or a step changes no beam, length, verdict or choice of routes" (
