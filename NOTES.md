@@ -23,6 +23,7 @@
    the true match lies between its ends.
 10. The exported positions are those that the scan's page gives, for the layout as it now is.
 11. An export never replaces a file to which I've added a column or a line of notes.
+12. Undoing an edit at once gives back the comparison that I had.
 
 ## Other rules
 ### The table
@@ -55,6 +56,9 @@
 - Routes are numbered up to 99. `a` and `b` stop there, and say so.
 - A route's number stays chosen until another source or meeting point is compared. While there are
   fewer routes than that, the last is shown. Choosing one is no step for undo.
+- An undo or a redo that changes the source or the meeting point brings back the routes that were
+  chosen when I left that pair, at that point of the history. One that changes neither leaves the
+  routes as they are. Any other change of either starts on route 1.
 - If the compared routes enter the meeting splitter by faces that share no way out, the panel warns
   under the verdict: that they enter head on, or for neighboring faces, to turn it by 90°. The
   verdict and `=` are the same either way. There's no warning at a detector, or if a photon doesn't

@@ -139,6 +139,8 @@ won't replace it. The same goes for `e` and holes.csv.
   no scan if it could miss. That it's only refused when a whole scan by it could miss is only tested.
 - **Nothing is stale.** After every edit, undo and redo, the beams and the comparison are those of
   the layout as it now is.
+- **Undo.** Undoing an edit at once gives back the layout, the chosen routes and the comparison that
+  you had. Longer runs of undo and redo are only tested.
 - **Exports.** An export is made from the layout whose beams are shown, or from its scan, and never
   while a mount is carried. It's only written after two checks: that the file isn't the layout's
   own, and that it holds no other work. What that second check finds is only tested, with
@@ -155,7 +157,7 @@ tracing is proved to finish.
 ## What's only tested
 - Everything between those results and the screen: the panel's words and numbers, such as which
   photon is late and which way the slide goes, and how beams, flags, names and rulers are drawn.
-- Which key does what, typing values, undo and redo, how long a choice of routes lasts, and the
+- Which key does what, typing values, redo, how long a choice of routes lasts, and the
   table that's shown while a mount is carried.
 - The words and numbers on the scan's page, with its warnings, and the rows of both exports. On
   random tables, the holes are compared with those that are drawn, the scan's ends and count with

@@ -72,15 +72,16 @@ fn shown(plan: Plan, held: Held?) -> Plan {
   with_held(plan, held else return plan) catch _ { plan }
 }
 
-// Leaves the user's hands empty. The routes that are chosen now stay, even through an undo, but
-// another source or meeting point starts from the shortest.
+// Leaves the user's hands empty. The routes that are chosen now stay, even through an undo, unless
+// the plan has another source or meeting point. It then keeps its own, which for a plan from the
+// history are those that it was left with.
 fn App.change_plan(edit self, take changed: Plan) {
-  is_same = @plan.value.compares_same_mounts(changed)
-  changed.route_numbers = if is_same { @plan.route_numbers } else { RouteNumbers {} }
+  if @plan.value.compares_same_mounts(changed) { changed.route_numbers = @plan.route_numbers }
   @switch_to(Frozen.of(changed), none)
 }
 
-// Makes a change that can be undone.
+// Makes a change that can be undone. Another source or meeting point starts from the shortest
+// routes.
 fn App.commit(edit self, take changed: Plan) {
   if changed == @plan.value {
     if @held is not none { @hold(none) }
@@ -89,6 +90,7 @@ fn App.commit(edit self, take changed: Plan) {
 
   @past.push(@plan)
   @undone.clear()
+  changed.route_numbers = RouteNumbers {}
   @change_plan(changed)
 }
 

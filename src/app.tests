@@ -19,7 +19,7 @@ fn App.compared_names(self) -> (Text, Text)? {
 
 test "the chosen routes last while the same two mounts are compared, and come back with them" {
   var kept = 0, dropped = 0, brought_back = 0
-  for seed in 0..400 {
+  for seed in 0..1200 {
     var app = busy_app(seed), rng = random.new(u32(seed))
 
     // The routes that were chosen when each point of the history was last left.
