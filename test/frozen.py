@@ -3,8 +3,8 @@
 
 The program only ends when its time to stop has run out, so all the cases run at once.
 """
-import concurrent.futures, fcntl, itertools, json, os, pathlib, pty, select, signal, struct
-import subprocess, tempfile, termios, time
+import concurrent.futures, fcntl, itertools, json, os, pathlib, pty, resource, select, signal
+import struct, subprocess, tempfile, termios, time
 
 PROGRAM = os.path.abspath(os.environ["PROGRAM"])
 EXAMPLE = (pathlib.Path(__file__).parent.parent / "examples/hong-ou-mandel.json").read_text()
@@ -22,17 +22,27 @@ def wait_for(terminal, text):
         shown += os.read(terminal, 1 << 16)
 
 
-def stopped(terminal, its_end):
-    termios.tcflow(its_end, termios.TCOOFF)
+# Each way to freeze returns where T1 stands after the last edit that the program has taken.
+def stopped(keys=b"", sign=None):
+    def freeze(terminal, its_end, program):
+        termios.tcflow(its_end, termios.TCOOFF)
+        os.write(terminal, keys)
+        if sign:
+            program.send_signal(sign)
+        time.sleep(3 if keys or sign else 0)
+        return 66.131 if b"+" in keys else 65.131
+
+    return f"stopped, then {keys} {sign!r}", freeze
 
 
-def unread(terminal, its_end):
+def unread(terminal, its_end, program):
     for _ in range(40):
         os.write(terminal, b"\t")
         time.sleep(0.05)
+    return 65.131
 
 
-def kill_while_frozen(freeze, sign):
+def kill_while_frozen(freeze, is_edited, sign):
     folder = pathlib.Path(tempfile.mkdtemp(dir="."))
     layout, copy = folder / "lab.json", folder / "lab.json.unsaved"
     layout.write_text(EXAMPLE)
@@ -44,22 +54,38 @@ def kill_while_frozen(freeze, sign):
     )
     try:
         wait_for(terminal, b"quit")
-        layout.write_text(EXAMPLE + "\n")
-        os.write(terminal, b"=")
-        wait_for(terminal, b"SAVED")
-        freeze(terminal, its_end)
+        if is_edited:
+            layout.write_text(EXAMPLE + "\n")
+        os.write(terminal, b"\t\t\t\t\t=")
+        wait_for(terminal, b"SAVED" if is_edited else b"MATCHED")
+        position = freeze(terminal, its_end, program)
         program.send_signal(sign)
         assert program.wait(60) == -sign, program.returncode
     finally:
         program.kill()
 
-    assert copy.exists(), "there's no copy"
-    assert position_of_t1(copy) == 65.131 and layout.read_text() == EXAMPLE + "\n"
+    names = sorted(os.listdir(folder))
+    assert names == ["lab.json"] + ["lab.json.unsaved"] * is_edited, names
+    assert position_of_t1(copy if is_edited else layout) == position, "an edit was lost"
+    assert not is_edited or layout.read_text() == EXAMPLE + "\n"
 
 
-cases = list(itertools.product([stopped, unread], [signal.SIGTERM, signal.SIGHUP]))
+# The program mustn't inherit these as ignored, or leave a core after SIGQUIT.
+signs = [signal.SIGTERM, signal.SIGHUP, signal.SIGINT, signal.SIGQUIT]
+for sign in signs:
+    signal.signal(sign, signal.SIG_DFL)
+resource.setrlimit(resource.RLIMIT_CORE, (0, 0))
+
+# Before she kills it, she may edit on, try q, Ctrl-C or Ctrl-Z, resize the window or resume the job.
+freezes = [("unread", unread)]
+freezes += [stopped(keys) for keys in [b"", b"+", b"+q", b"\x03", b"\x1a", b"+\x1a"]]
+freezes += [stopped(sign=sign) for sign in [signal.SIGWINCH, signal.SIGCONT]]
+cases = list(itertools.product(freezes, [True, False], signs))
 with concurrent.futures.ThreadPoolExecutor(len(cases)) as pool:
-    runs = [(case, pool.submit(kill_while_frozen, *case)) for case in cases]
+    runs = {
+        f"{name}, edited by hand: {is_edited}, {sign.name}": pool.submit(kill_while_frozen, freeze, is_edited, sign)
+        for (name, freeze), is_edited, sign in cases
+    }
 
-failures = [f"{case[0].__name__} {case[1:]}: {run.exception()!r}" for case, run in runs if run.exception()]
-assert not failures, f"{len(failures)} of {len(cases)} failed:\n" + "\n".join(failures)
+failures = [f"{case}: {run.exception()!r}" for case, run in runs.items() if run.exception()]
+assert not failures, "\n".join(failures + [f"{len(failures)} of {len(cases)} failed"])
