@@ -16,7 +16,8 @@
 5. The export gives the holes that I see on the screen.
 6. My saved layout is never lost: not by a refused edit, a crash, an export or a second window.
 7. When I leave, any work that couldn't be saved is in a copy that replaced nothing, or else is
-   printed.
+   printed. After a signal, every edit that the program has taken is in the file or that copy,
+   however long the terminal stays frozen.
 8. At a meeting splitter, I'm warned exactly when the two compared routes have no way out in common.
 9. A scan never passes a stop. Whenever my table is within the tolerance, one of its positions is
    within a quarter of the dip's width of the true match. If it's called cut short, that holds when
@@ -113,6 +114,8 @@
   says why the save failed. The layout is only printed if that fails too. Either way the exit code
   is 1, unless a signal ended the program.
 - After a signal, keys that are still waiting are dropped, and the program has 30 seconds to finish.
+- The last save, or the copy, is made before the terminal is put back. If that's frozen, the program
+  then waits for it, and after a signal ends in about 35 seconds without having named the copy.
 - An export only replaces a file that's empty or has just its own form, and does so without asking.
   That's its headings, and then only rows of its own cells, from any layout: two numbers with three
   decimals each for a scan, and nine cells that give a hole for the holes. Lines end in CRLF or LF,

@@ -36,7 +36,8 @@ It needs a terminal of about 80 by 24 or more, and draws the table larger if the
 That gives the screen above. Press `=` to move the slide, `e` to export the hole positions to
 holes.csv, and `q` to quit. Changes are saved in the file as you make them. If the screen still says
 NOT SAVED when you leave or close the terminal, your work goes to tmp/lab.json.unsaved (or
-.unsaved-2, and so on), which opens like any layout.
+.unsaved-2, and so on), which opens like any layout. So it does if the terminal hangs and you `kill`
+the program, though that then takes about 35 seconds to end.
 
 A file that doesn't exist yet starts as an empty table, of 24 by 18 holes unless you say otherwise:
 
@@ -165,6 +166,7 @@ tracing is proved to finish.
 - That a bandwidth, a tolerance or a step changes no beam, length or verdict.
 - That a saved layout reads back the same, with its choice of routes, bandwidths, tolerance and step,
   and survives kills, power cuts, disk faults, a second window and an edit by hand.
+- That a signal on a frozen terminal leaves every edit in the file or the copy.
 - The example: that it gives the screen above, and that each detector sees both photons.
 
 ## What's checked as it runs

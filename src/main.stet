@@ -10,8 +10,10 @@ import tasks
 import terminal
 import extra/term_ui as ui
 import ./app { App, Notice }
+import ./backlog { Backlog, BackloggedScreen, Unsent }
 import ./export { Sheet }
 import ./grid { Column, Row, TableSize }
+import ./plan { Plan }
 import ./storage { PlanFile }
 import ./view
 
@@ -154,14 +156,50 @@ fn show(options: Options, edit state: State) {
   }
 }
 
-// Takes over the terminal, runs the view until it ends, and then puts the terminal back.
-fn run_on_screen(options: Options, edit state: State) -> ui.Ending {
-  (ending, received) = terminal.full_screen(time_to_stop, screen => with ScreenIo = screen.io() {
-    ui.run(
-      edit state,
-      ui.Options { uses_mouse: false },
-      (edit draft, edit provider) => with ui.View = edit provider { show(options, edit draft) },
-    )
+// Where the work is once the program has left, and why it isn't in its own file.
+type Kept =
+  | in_file
+  | in_copy(name: Path, problem: Text)
+  | in_memory(plan: Frozen<Plan>, problem: Text, problem_of_copy: Text)
+
+fn save_on_leaving(path: Path, edit state: State) -> Kept {
+  claim (result is :in_file) == state.file.holds(state.app.plan.value)
+  claim if result is :in_copy(_, _) {
+    any storage.save_copy(_, copied) returned _ { copied == state.app.plan.value }
+  }
+
+  claim if result is :in_memory(plan, _, _) { plan == state.app.plan }
+
+  save(path, edit state)
+  problem = state.app.save_problem else return :in_file
+  name = storage.save_copy(path, state.app.plan.value) catch e {
+    return :in_memory(state.app.plan, problem, e.reason)
+  }
+
+  :in_copy(name, problem)
+}
+
+fn run_view(options: Options, edit state: State) -> ui.Ending {
+  ui.run(
+    edit state,
+    ui.Options { uses_mouse: false },
+    (edit draft, edit provider) => with ui.View = edit provider { show(options, edit draft) },
+  )
+}
+
+// Takes over the terminal, runs the view until it ends, and then puts the terminal back. The work
+// is saved before that, since a frozen terminal can't be put back.
+fn run_on_screen(options: Options, edit state: State, edit kept: Kept) -> ui.Ending {
+  (ending, received) = terminal.full_screen(time_to_stop, screen => {
+    with Backlog = Unsent {}, ScreenIo = screen.io() {
+      ended = tasks.cancel_when(
+        () => with ScreenIo = BackloggedScreen { screen } { run_view(options, edit state) },
+        backlog.keep_sending,
+      )
+      kept = tasks.uncanceled(forever, () => save_on_leaving(options.file.path(), edit state))
+      backlog.send_the_rest()
+      ended
+    }
   })
 
   // If a signal stopped the program, it exits by that signal once main has returned.
@@ -173,38 +211,39 @@ fn complain(message: Str) -> u8 {
   io.report(1, "optical-table: {system.unquoted_line(message)}")
 }
 
-// Returns false if the work had to go somewhere other than its own file.
-fn save_on_leaving(path: Path, edit state: State) -> Bool {
-  claim result == state.file.holds(state.app.plan.value)
-  claim result
-    or (any storage.save_copy(_, copied) returned _ { copied == state.app.plan.value })
-    or any Console.print(text) returned _ { text == state.app.plan.value.to_json().trim_end() }
-
-  save(path, edit state)
-  problem = state.app.save_problem else return true
-  name = storage.save_copy(path, state.app.plan.value) catch e {
-    Console.print(state.app.plan.value.to_json().trim_end())
-    _ = complain("the layout is printed above, since it can't be saved: {problem}")
-    _ = complain("a copy can't be saved either: {e.reason}")
-    return false
+// Says where the work is, if that isn't its own file, and prints it if it's in no file.
+fn hand_back(kept: Kept) {
+  claim if kept is :in_memory(plan, _, _) {
+    any Console.print(text) returned _ { text == plan.value.to_json().trim_end() }
   }
 
-  _ = complain(
-    "the layout is in {name.display().trim_prefix("./")}, since it can't be saved: {problem}"
-  )
-  false
+  match kept {
+    :in_file => {}
+    :in_copy(name, problem) => _ = complain(
+      "the layout is in {name.display().trim_prefix("./")}, since it can't be saved: {problem}"
+    )
+    :in_memory(plan, problem, problem_of_copy) => {
+      Console.print(plan.value.to_json().trim_end())
+      _ = complain("the layout is printed above, since it can't be saved: {problem}")
+      _ = complain("a copy can't be saved either: {problem_of_copy}")
+    }
+  }
 }
 
 fn main() -> u8 {
+  claim after save_on_leaving(_, _) returned outcome {
+    any hand_back(reported) returned _ { identical(reported, outcome) }
+  }
+
   options = cli.read<Options>("optical-table") catch e { return cli.report(e) }
   new_size = TableSize { columns: options.columns, rows: options.rows }
   (plan, file) = storage.open(options.file.path(), new_size) catch problem {
     return complain(problem.reason)
   }
 
-  var state = State { app: App(plan), file }
+  var state = State { app: App(plan), file }, kept = Kept.in_file
   exit_code: u8 = {
-    match run_on_screen(options, edit state) {
+    match run_on_screen(options, edit state, edit kept) {
       :quit => 0
       :interrupted => 130  // as a shell reports Ctrl-C
     }
@@ -212,12 +251,9 @@ fn main() -> u8 {
     io.report(1, "optical-table: can't use the terminal: {e}")
   }
 
-  // The work is kept however the screen ended, even if a signal comes meanwhile.
-  (is_saved, received) = sockets.until_signal(
-    [:hup, :int, :quit, :term],
-    time_to_stop,
-    () => as_cleanup(() => save_on_leaving(options.file.path(), edit state)),
-  )
+  // The work is handed back however the screen ended, even if a signal comes meanwhile.
+  (_, received) =
+    sockets.until_signal([:hup, :int, :quit, :term], time_to_stop, () => hand_back(kept))
   if received is some(signal) { Signals.exit_with_signal(signal) }
-  if is_saved { exit_code } else { 1 }
+  if kept is :in_file { exit_code } else { 1 }
 }

@@ -15,9 +15,10 @@ def position_of_t1(path):
     return next(float(mount["part"]["position"]) for mount in mounts if mount["name"] == "T1")
 
 
+# It reads to the frame's end, since the program takes no more keys while a frame is half sent.
 def wait_for(terminal, text):
     shown = b""
-    while text not in shown:
+    while text not in shown or not shown.endswith(b"\x1b[?2026l"):
         assert select.select([terminal], [], [], 30)[0], f"it didn't show {text}: {shown[-500:]}"
         shown += os.read(terminal, 1 << 16)
 
