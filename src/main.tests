@@ -771,3 +771,21 @@ test "undoing the loss of the source or the meeting point brings back the matche
     expect (saved.route_numbers.a, saved.route_numbers.b) == (2, 1)
   })
 }
+
+test "E on the scan's page goes back to the table, and exports or says why not" with scenarios {
+  on_machine(() => {
+    process = start_example()
+    press(process, "E", "Exported 687 positions")
+    press(process, "I5\ri", "Scan for the dip")
+    press(process, "E", "Exported 413 positions to scan.csv.")
+    expect not screen(process).contains("Scan for the dip") and rows_in("scan.csv").size == 1 + 413
+
+    earlier = read_file("scan.csv")
+    press(
+      process,
+      "I8\riE",
+      "Not exported: A step of 8 µm could miss the dip. Set it to 7 µm or less.",
+    )
+    expect not screen(process).contains("Scan for the dip") and read_file("scan.csv") == earlier
+  })
+}
