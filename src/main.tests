@@ -789,3 +789,41 @@ test "E on the scan's page goes back to the table, and exports or says why not" 
     expect not screen(process).contains("Scan for the dip") and read_file("scan.csv") == earlier
   })
 }
+
+// The screen and the files after the keys, starting from the example.
+fn outcome_of(keys: Str, earlier_scan: Str) -> (Text, Map<Text, List<u8>>) {
+  write_file("scan.csv", earlier_scan)
+  process = start_example()
+  process.type_text(keys)
+  _ = tasks.sleep(1s)
+  outcome = (screen(process), all_files())
+  process.signal(:kill)
+  _ = process.wait_for_exit(10s)
+  outcome
+}
+
+// What she may have done before. E then exports, warns or refuses.
+table Deed   | mount: Str | keys: Str {
+  fine_step  | "T1"       | "I5\r"
+  long_step  | "T1"       | "I8\r"
+  near_stop  | "T1"       | "l65.5\r"
+  matched    | "T1"       | "="
+  no_mirror  | "M1"       | "x"
+  two_colors | "S1"       | "c"
+  undone     | "G1"       | "xu"
+}
+
+test "E does on the scan's page just what it does on the table" with scenarios {
+  (deed, has_counts) = (each(Deed.all), each(false, true))
+  before = tab_to(deed.mount) + deed.keys
+  earlier = "position_mm,b_later_ps\r\n64.102,-6.867" + if has_counts { ",5120" } else { "" }
+  on_machine(() => {
+    on_table = outcome_of(before + "E", earlier)
+    expect on_table.0.contains("xported") and outcome_of(before + "iE", earlier) == on_table
+  })
+}
+
+test "E does nothing on another page or while a mount is carried, and e on no page" with scenarios {
+  (before, key) = each(("?", "E"), ("w", "E"), ("\t i", "E"), ("?", "e"), ("w", "e"), ("i", "e"))
+  on_machine(() => expect outcome_of(before + key, "") == outcome_of(before, ""))
+}

@@ -68,6 +68,13 @@ test "the page takes the keys until Esc or q closes it" {
   expect desk.press(each("\x1b", "q")).contains("Hole 3,9") and not desk.session.has_quit()
 }
 
+test "the page's title offers E, except while a mount is carried" {
+  var desk = with_example()
+  expect desk.press("i").contains("Scan for the dip (E exports, Esc closes)")
+  expect desk.press("q\t i").contains("Scan for the dip (Esc closes)")
+  expect desk.press("q w").contains("Paths and beams (Esc closes)")
+}
+
 test "the narrowest bandwidth counts, in the source, on either route or before either detector" {
   // S1, F1, F2, and a new filter on each route. With one on both, the match stays where it was.
   (column, row) = each((3, 15), (9, 7), (12, 5), (5, 15), (5, 14))
