@@ -97,6 +97,8 @@
   scan short, front first, the page and `E` say how far past it the farthest position lay.
 - While a mount is carried, `i` is about the table that's shown, as `w` is, and `o` and `I` do
   nothing.
+- `E` on the scan's page closes it, and does what it does on the table, with the same message. The
+  page's title offers it, except while a mount is carried, when it does nothing.
 - The scan's export has a row for each position, in rising order, with how much later B would arrive
   than A. A delay that rounds to nothing is 0.000, with no sign.
 

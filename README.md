@@ -86,9 +86,9 @@ A step of more than half the dip's width could jump over it. There's then no sca
 what step will do, whether or not a stop is in the way. Such a step is only taken if the tolerance is
 so small that the advised position is sure to be in the dip.
 
-`E` writes each position to scan.csv, or to the file that `--scan` names, with how many picoseconds
-later B would arrive than A. If you add a column of counts or a line of notes to that file, `E`
-won't replace it. The same goes for `e` and holes.csv.
+`E`, on that page or on the table, writes each position to scan.csv, or to the file that `--scan`
+names, with how many picoseconds later B would arrive than A. If you add a column of counts or a
+line of notes to that file, `E` won't replace it. The same goes for `e` and holes.csv.
 
 ## Limits
 - Only one slide closes a difference. A slide is two mirrors on one stage, so 1 mm of travel adds

@@ -9,24 +9,31 @@ import ./report
 
 const help: Str = embed "help.txt"
 
-pub fn show(edit app: App) {
+// Returns true if the user has asked, on the scan's page, to export the scan.
+pub fn show(edit app: App) -> Bool {
   if app.prompt?.question is some(question) { prompt_dialog(edit app, question) }
-  page = app.page else return
+  page = app.page else return false
   title = match page {
     :help => "Keys"
     :report => "Paths and beams"
     :scan => "Scan for the dip"
   }
 
-  ui.dialog(page.name, "{title} (Esc closes)", width: :fill, height: :fill, () => {
+  can_export = page is :scan and app.held is none
+  keys: Str = if can_export { "E exports, Esc closes" } else { "Esc closes" }
+  var wants_export = false
+  ui.dialog(page.name, "{title} ({keys})", width: :fill, height: :fill, () => {
     match page {
       :help => ui.scroll("help", () => ui.text(help))
       :report => report_list(app)
       :scan => scan_page(app)
     }
 
+    if can_export and ui.is_pressed(:char('E')) { (app.page, wants_export) = (none, true) }
     if ui.is_pressed(:escape) or ui.is_pressed(:char('q')) { app.page = none }
   })
+
+  wants_export
 }
 
 fn report_list(app: App) {

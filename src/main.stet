@@ -140,7 +140,7 @@ fn show(options: Options, edit state: State) {
   // After a signal, keys that have piled up would use the time that the last save needs.
   if not tasks.yield_now() { return }
 
-  view.show(edit state.app)
+  page_wants_export = view.show(edit state.app)
   if not state.file.holds(state.app.plan.value) and ui.every("save", save_interval) {
     save(options.file.path(), edit state)
   }
@@ -150,7 +150,7 @@ fn show(options: Options, edit state: State) {
     state.app.notice = export_holes(options, state.app)
   }
 
-  if state.app.held is none and ui.is_pressed(:char('E')) {
+  if state.app.held is none and (page_wants_export or ui.is_pressed(:char('E'))) {
     save(options.file.path(), edit state)
     state.app.notice = export_scan(options, state.app)
   }
