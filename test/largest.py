@@ -91,6 +91,8 @@ try:
     press("qi\x0c", "Scan for the dip")
     press("qE", "Not exported")
     press("e", "Exported")
+    press("\x0c", "Hole 4,40")
+    press("e", "Exported")  # over the first, all of whose rows are now read
     os.write(terminal, b"q")
     assert wait_for_exit() == 0
 finally:
@@ -133,6 +135,8 @@ try:
     press("", "MATCHABLE")
     press("I1\ri\x0c", "from 301.929 to 423.071 mm: 121143 positions")
     press("qE", "Exported 121143 positions")
+    press("i\x0c", "E exports")
+    press("E", "Exported 121143 positions")
     os.write(terminal, b"q")
     assert wait_for_exit() == 0
 finally:
