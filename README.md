@@ -93,14 +93,27 @@ line of notes to that file, `E` won't replace it. The same goes for `e` and hole
 ## Limits
 - Only one slide closes a difference. A slide is two mirrors on one stage, so 1 mm of travel adds
   2 mm of path.
-- The file isn't watched between saves. A change from outside is only noticed at the next one.
-- An earlier export is known by its form: its headings, and then only rows of two numbers with three
-  decimals each, or of nine cells that give a hole. A change inside a cell that keeps this form, such
-  as a word in a mirror's empty settings, can't be told, and the next export replaces it. So it does
-  a row that you've added in just that form.
 - Air's index is 1 for every color.
 - Holes are 25 mm apart, all glass is N-BK7, and a cube is 25 mm at most.
 - Brightness and polarization aren't modeled.
+
+These could cost you work:
+- An earlier export is known by its form: its headings, and then only rows of two numbers with three
+  decimals each, or of nine cells that give a hole. A change inside a cell that keeps this form,
+  such as a word in a mirror's empty settings, can't be told, and the next export replaces it. So it
+  does a row that you've added in just that form.
+- Two layouts that are run from one folder replace each other's holes.csv and scan.csv without
+  asking, and neither file says which table it's for. Give each its own `--export` and `--scan`.
+- The file isn't watched between saves. A change from outside is only noticed at the next one. If
+  the file is deleted, emptied or replaced after your last edit was saved, quitting says nothing,
+  and your work is nowhere.
+- The copy can only go beside the file. If that folder is gone or its disk is full, NOT SAVED work
+  is just printed, so it's lost if the terminal is closed or frozen. Leave by `q` then.
+- Ctrl-Z right after an edit suspends the program before it has saved. The edit isn't in the file
+  until the program runs again.
+- `kill -9` or a power cut leaves no copy of NOT SAVED work, so end a hung program by plain `kill`.
+- If two slides can match the paths, `=` can move the scan to the other one, where it may be cut
+  short. Look at `i` again after `=`.
 
 ## What's proved
 - **Mounts.** No two overlap, or share a screw hole or a name, and none hangs over the edge,
