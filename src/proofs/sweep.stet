@@ -40,16 +40,15 @@ pub proof fn comes_near(
   is_in_front = (miss > 0) == (gain > 0)
   kept = if is_in_front { sweep.before } else { sweep.after }
   if sweep.is_cut_short() {
-    prove miss.abs() <= kept * stride by {
-      cases miss > 0
-      cases gain > 0
-    }
+    prove miss.abs() <= kept * stride
   } else {
     prove miss.abs() <= sweep.wanted * stride
     prove kept == sweep.wanted
   }
 
   steps = miss.abs() / stride + if 2 * (miss.abs() % stride) > stride { 1 } else { 0 }
+
+  // So the nearest position is one that no stop has cut off.
   prove steps <= kept
   left = (miss.abs() - steps * stride).abs()
   prove 2 * left <= stride
