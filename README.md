@@ -154,7 +154,8 @@ These could cost you work:
 - **Nothing is stale.** After every edit, undo and redo, the beams and the comparison are those of
   the layout as it now is.
 - **Undo.** Undoing an edit at once gives back the layout, the chosen routes and the comparison that
-  you had. Longer runs of undo and redo are only tested.
+  you had, or for a move, had before you picked the mount up. That each key's edit is one step for
+  undo is only tested, and so are longer runs of undo and redo.
 - **Exports.** An export is made from the layout whose beams are shown, or from its scan, and never
   while a mount is carried. It's only written after two checks: that the file isn't the layout's
   own, and that it holds no other work. What that second check finds is only tested, with
