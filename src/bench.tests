@@ -8,6 +8,7 @@ import ./mounts {
   Travel,
 }
 import ./optics
+import ./plan { Plan }
 
 pub const pair = Part.source(Source { a: :infrared, b: :infrared })
 pub const cube = Part.splitter(Glass { thickness: 10 })
@@ -117,4 +118,25 @@ pub fn mirrored(mounts: [Mount]) -> List<Mount> {
     :slide(_) => mount(one.name, one.hole.column, 18 - one.hole.row, one.angle, one.part)
     else => mount(one.name, one.hole.column, 19 - one.hole.row, (16 - one.angle) % 16, one.part)
   })
+}
+
+pub const example: Str = embed "../examples/hong-ou-mandel.json"
+
+pub fn read_plan(text: Str) -> Plan {
+  Plan.from_json(text) catch invalid { panic("{invalid.reason}") }
+}
+
+// The example, with a second route for A that's 50 mm longer.
+pub fn example_with_detour() -> Plan {
+  var plan = read_plan(example)
+  for one in [
+    mount("BS2", 10, 15, 6, cube_of(12.7)),
+    mount("BS3", 14, 15, 2, cube_of(12.7)),
+    mount("M6", 10, 16, 14, :mirror),
+    mount("M7", 14, 16, 10, :mirror),
+  ] {
+    plan.add(one) catch refusal { panic("{refusal.reason()}") }
+  }
+
+  plan
 }

@@ -5,7 +5,7 @@ import server/scenarios {
   DiskFault, HostProcess, becomes_true, power_loss, read_file, run_command, set_disk_fault,
   start_command, write_file,
 }
-import ./bench
+import ./bench { example, example_with_detour, read_plan }
 import ./plan { Plan }
 import ./typing { right }
 
@@ -27,10 +27,7 @@ fn start(arguments: Str = "lab.json") -> HostProcess {
   process
 }
 
-fn names_in(text: Str) -> List<Text> {
-  plan = Plan.from_json(text) catch invalid { panic("{invalid.reason}") }
-  plan.layout.mounts.map(mount => "{mount.name}")
-}
+fn names_in(text: Str) -> List<Text> { read_plan(text).layout.mounts.map(mount => "{mount.name}") }
 
 fn saved_names() -> List<Text> { names_in(read_file("lab.json") else return []) }
 
@@ -193,8 +190,6 @@ test "an export never replaces the layout, and says so if it fails" with scenari
     expect saved_names() == ["M1"]
   })
 }
-
-const example: Str = embed "../examples/hong-ou-mandel.json"
 
 // Opens the example, thins G1 in an editor, and matches the paths. Returns what the editor left.
 fn start_with_unsaved_match() -> (HostProcess, Text) {
@@ -405,18 +400,8 @@ fn quit(process: HostProcess) {
 }
 
 test "a table that was matched on a longer route opens on that route" with scenarios {
-  var plan = Plan.from_json(example) catch invalid { panic("{invalid.reason}") }
-  for one in [
-    bench.mount("BS2", 18, 12, 2, bench.cube_of(12.7)),
-    bench.mount("BS3", 18, 9, 6, bench.cube_of(12.7)),
-    bench.mount("M6", 19, 12, 10, :mirror),
-    bench.mount("M7", 19, 9, 6, :mirror),
-  ] {
-    plan.add(one) catch refusal { panic("{refusal.reason()}") }
-  }
-
   on_machine(() => {
-    write_file("lab.json", plan.to_json())
+    write_file("lab.json", example_with_detour().to_json())
     first = start()
     press(first, "", "total   746.972")
     press(first, "a=", "MATCHED")
@@ -731,26 +716,11 @@ test "an export replaces its own earlier sheet, but never one with anything adde
   })
 }
 
-// The example, with a second route for A that's 50 mm longer.
-fn example_with_detour() -> Text {
-  var plan = Plan.from_json(example) catch invalid { panic("{invalid.reason}") }
-  for one in [
-    bench.mount("BS2", 10, 15, 6, bench.cube_of(12.7)),
-    bench.mount("BS3", 14, 15, 2, bench.cube_of(12.7)),
-    bench.mount("M6", 10, 16, 14, :mirror),
-    bench.mount("M7", 14, 16, 10, :mirror),
-  ] {
-    plan.add(one) catch refusal { panic("{refusal.reason()}") }
-  }
-
-  plan.to_json()
-}
-
 test "undoing the loss of the source or the meeting point brings back the matched route"
     with scenarios {
   (name, key) = each(("BS1", "x"), ("S1", "x"), ("D1", "*"))
   on_machine(() => {
-    write_file("lab.json", example_with_detour())
+    write_file("lab.json", example_with_detour().to_json())
     process = start()
     press(process, "a=", "Leave T1 at 96.815 mm.")
     process.type_text(tab_to(name) + key)
@@ -767,7 +737,7 @@ test "undoing the loss of the source or the meeting point brings back the matche
     press(process, "i", "Scan T1 from 95.786 to 97.844 mm")
     press(process, "q", "q quit")
     quit(process)
-    saved = Plan.from_json(contents_of("lab.json")) catch invalid { panic("{invalid.reason}") }
+    saved = read_plan(contents_of("lab.json"))
     expect (saved.route_numbers.a, saved.route_numbers.b) == (2, 1)
   })
 }

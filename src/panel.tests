@@ -1,4 +1,3 @@
-import ./app { App }
 import ./bench { hong_ou_mandel, mount, slide }
 import ./mounts { Mount, Part, Source }
 import ./plan { Plan }
@@ -231,8 +230,7 @@ test "it warns of a meeting splitter that's turned the wrong way, and the verdic
   warning = "A and B leave BS1 apart. Turn it by 90°."
   var desk = with_example()
   expect not desk.panel("").contains("apart")
-  desk.go_to(12, 7)
-  expect desk.press("RR").contains("facing 45°")
+  expect desk.press_at(12, 7, "RR").contains("facing 45°")
   expect desk.panel("").ends_with(
     "MATCHABLE (press =) Slide T1 40.131 mm back, to 65.131 mm. ├─────●────────○────────┤ "
       + "{warning} No stray beams."
@@ -243,29 +241,24 @@ test "it warns of a meeting splitter that's turned the wrong way, and the verdic
 
 test "it warns of photons that enter the meeting splitter head on, however that's turned" {
   var desk = with_example()
-  for column in [9, 6] {
-    desk.go_to(column, 7)
-    desk.press("x")
-  }
-
-  desk.go_to(8, 10)
-  desk.press(" {down}{down}{down} ")
-  desk.go_to(12, 7)
-  panel = desk.panel(each("", "RR"))
+  for column in [9, 6] { desk.press_at(column, 7, "x") }
+  desk.carry((8, 10), (8, 7))
+  desk.press_at(12, 7, each("", "RR"))
+  panel = desk.panel("")
   expect panel.contains("total 733.604 653.342")
   expect panel.contains("A and B enter BS1 head on, and leave it apart.")
 }
 
 test "there's no warning for photons that enter by one face, at a detector, or if one is missing" {
   var desk = with_example()
-  desk.go_to(12, 5)
-  expect desk.panel("xs*").starts_with("S1 to BS2, in mm A B route 1 1 ")
+  desk.press_at(12, 5, "xs*")
+  expect desk.panel("").starts_with("S1 to BS2, in mm A B route 1 1 ")
   expect not desk.panel("").contains("apart")
   expect desk.panel("{down}{down}*").starts_with("S1 to D2, in mm A B route 1 1 ")
   expect not desk.panel("").contains("apart")
 
-  desk.go_to(12, 7)
-  expect desk.panel("*RR").contains("apart")
+  desk.press_at(12, 7, "*RR")
+  expect desk.panel("").contains("apart")
   expect desk.panel("{up}k").contains("B doesn't reach") and not desk.panel("").contains("apart")
 }
 
@@ -276,8 +269,7 @@ test "on any table and for any routes, it warns exactly when no beams leave the 
     layout = bench.random_table(seed)
     var plan = Plan(layout)
     _ = plan.mark(layout.mounts.find_last_where(one => one.part is :splitter(_)) else continue)
-    var desk = Desk([])
-    desk.app = App(plan)
+    var desk = Desk.showing(plan)
     for key in ["", "a", "b", "a"] {
       is_warned = desk.press(key).contains("apart")
       :paths(paths) = desk.app.comparison.value else panic("both are marked")

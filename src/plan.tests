@@ -1,4 +1,4 @@
-import ./bench { mount, pair, slide, table_with }
+import ./bench { example, mount, pair, slide, table_with }
 
 fn marked() -> Plan {
   var plan = Plan(table_with(bench.hong_ou_mandel(slide(75, 20)) + [mount("S2", 3, 3, 0, pair)]))
@@ -44,12 +44,10 @@ test "a bandwidth is saved" (bandwidth: mounts.Bandwidth) {
   expect Plan.from_json(plan.to_json()) == plan
 }
 
-const older_file: Str = embed "../examples/hong-ou-mandel.json"
-
-test "an older file gets the usual values" {
-  expect not older_file.contains("bandwidth") and not older_file.contains("tolerance")
-  expect not older_file.contains("step")
-  plan = Plan.from_json(older_file)
+test "an older file, such as the example, gets the usual values" {
+  expect not example.contains("bandwidth") and not example.contains("tolerance")
+  expect not example.contains("step")
+  plan = Plan.from_json(example)
   expect plan.layout.mounts.filter_map(one => one.part.bandwidth()) == [10, 10, 10]
   expect plan.tolerance == 2 and plan.step == 0
 }

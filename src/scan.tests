@@ -23,16 +23,6 @@ fn Desk.page(edit self) -> List<Text> {
   lines.map(line => "{line.trim()}")
 }
 
-fn Desk.press_at(edit self, column: Int, row: Int, keys: Str) -> ignorable Text {
-  @go_to(column, row)
-  @press(keys)
-}
-
-fn Desk.carry(edit self, from: (Int, Int), to: (Int, Int)) {
-  @press_at(from.0, from.1, " ")
-  @press_at(to.0, to.1, " ")
-}
-
 // The rows that E would write, without the headings.
 fn Desk.rows(self) -> List<Text> {
   export.scan_to_csv(@app.scan()).lines()[1..].map(line => "{line}")
@@ -378,8 +368,8 @@ fn mounts_to_detector(layout: Layout, first: Ray) -> List<Size>? {
   }
 }
 
-// The ticket's words, followed hole by hole. It returns the first two lines of the page, or the
-// number of the reason.
+// A plain version of the rules under "The scan" in NOTES.md, which follows the light hole by hole.
+// It returns the first two lines of the page, or the number that NOTES.md gives the reason.
 fn by_hand(light: Light, paths: Paths) -> List<Text> {
   (some(a), some(b)) = (paths.a?.route, paths.b?.route) else return ["1"]
   (layout, ray_a, ray_b) = (light.layout, a.arrival(light), b.arrival(light))

@@ -36,8 +36,8 @@ test "a width is given in the slide's travel, to a tenth of a micrometer" {
 
 type Passes = Int where 1 <= it <= 5
 
-// The ticket's words, counted out one step at a time. Paths are in nanometers times the bandwidth's
-// picometers, so that they're exact.
+// A plain version, which counts out the step and then the positions one at a time. Paths are in
+// nanometers times the bandwidth's picometers, so that they're exact.
 test "a sweep is the one that's worked out by hand" (
   slide: Slide,
   passes: Passes,

@@ -14,10 +14,14 @@ pub const left = "\x1b[D"
 
 pub type Desk { pub app: App, pub session: ui.Session }
 
-// A screen of 80 by 24, with the cursor on hole 3,9.
-pub fn Desk.new(mounts: [Mount]) -> Desk {
-  Desk { app: App(Plan(bench.table_with(mounts))), session: ui.Session.new((80, 24)) }
+// A screen of 80 by 24. On a table of the usual size, the cursor is on hole 3,9.
+pub fn Desk.showing(plan: Plan) -> Desk {
+  Desk { app: App(plan), session: ui.Session.new((80, 24)) }
 }
+
+pub fn Desk.new(mounts: [Mount]) -> Desk { Desk.showing(Plan(bench.table_with(mounts))) }
+
+pub fn with_example() -> Desk { Desk.showing(bench.read_plan(bench.example)) }
 
 // Returns the text on the screen afterward.
 pub fn Desk.press(edit self, keys: Str) -> ignorable Text {
@@ -30,16 +34,18 @@ pub fn Desk.frame(edit self) -> tui.Frame {
 }
 
 // Takes the cursor to a hole, and with it any mount that's in hand.
-pub fn Desk.go_to(edit self, column: Int, row: Int) {
+fn Desk.go_to(edit self, column: Int, row: Int) {
   (across, back) = (column - @app.cursor.column, row - @app.cursor.row)
   @press((if across < 0 { left } else { right }).repeat(across.abs()))
   @press((if back < 0 { down } else { up }).repeat(back.abs()))
 }
 
-const example: Str = embed "../examples/hong-ou-mandel.json"
+pub fn Desk.press_at(edit self, column: Int, row: Int, keys: Str) -> ignorable Text {
+  @go_to(column, row)
+  @press(keys)
+}
 
-pub fn with_example() -> Desk {
-  var desk = Desk([])
-  desk.app = App(Plan.from_json(example) catch invalid { panic("{invalid.reason}") })
-  desk
+pub fn Desk.carry(edit self, from: (Int, Int), to: (Int, Int)) {
+  @press_at(from.0, from.1, " ")
+  @press_at(to.0, to.1, " ")
 }
