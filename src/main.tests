@@ -337,35 +337,22 @@ test "a signal that comes during the last save doesn't cut it short" with scenar
   })
 }
 
-test "an export doesn't replace another table's layout" with scenarios {
-  on_machine(() => {
-    write_file("other.json", example)
-    process = start("lab.json --export other.json")
-    press(process, "me", "xported")
-    expect read_file("other.json") == example
-  })
-}
+// A file under the export's name that never was an export.
+type Stranger = layout | damaged_layout | notes(Text)
 
-// What may already be there under the export's name.
-type Occupant = earlier_export | with_added_column | layout | damaged_layout | notes(Text)
-
-test "an export replaces an earlier export or an empty file, and nothing else" (
-  seed: u8,
-  occupant: Occupant,
-) with scenarios {
-  plan = Plan(bench.random_table(seed))
-  contents = match occupant {
-    :earlier_export => export.to_csv(plan.layout)
-    :with_added_column => export.to_csv(plan.layout).replace("\r\n", ",ordered\r\n")
-    :layout => plan.to_json()
-    :damaged_layout => copy plan.to_json().first_bytes(seed)
+test "an export replaces an empty file, but no layout and no notes" (seed: u8, stranger: Stranger)
+    with scenarios {
+  layout = Plan(bench.random_table(seed)).to_json()
+  contents = match stranger {
+    :layout => copy layout
+    :damaged_layout => copy layout.first_bytes(seed)
     :notes(text) => copy text
   }
 
   on_machine(() => {
     write_file("holes.csv", contents)
     process = start()
-    if occupant is :earlier_export or contents.is_empty() {
+    if contents.is_empty() {
       press(process, "me", "Exported 1 mount to holes.csv.")
       expect read_file("holes.csv")?.lines().size == 2
     } else {
@@ -695,24 +682,38 @@ fn with_addition(sheet: Str, addition: Addition) -> Text {
   lines.join("\r\n") + "\r\n"
 }
 
-test "an export replaces its own earlier sheet, but never one with anything added" (
+// The sheet that she adds to.
+type Earlier = own_scan | own_holes | holes_of_another_table(seed: u8)
+
+test "an export replaces an earlier sheet of its kind, but never one with anything added" (
+  earlier: Earlier,
   addition: Addition,
-  is_scan: Bool,
   has_lf: Bool,
 ) with scenarios {
-  (key, name) = if is_scan { ("E", "scan.csv") } else { ("e", "holes.csv") }
+  (key, name, refusal) = if earlier is :own_scan {
+    ("E", "scan.csv", "isn't an earlier scan.")
+  } else {
+    ("e", "holes.csv", "isn't an earlier export.")
+  }
+
+  line_end = if has_lf { "\n" } else { "\r\n" }
   on_machine(() => {
     process = start_example()
     press(process, "o0\r{key}", "Exported")
-    sheet = contents_of(name)
-    added = with_addition(sheet, addition).replace("\r\n", if has_lf { "\n" } else { "\r\n" })
+    sheet = match earlier {
+      :own_scan | :own_holes => contents_of(name)
+      :holes_of_another_table(seed) => export.to_csv(bench.random_table(seed))
+    }
+
+    added = with_addition(sheet, addition).replace("\r\n", line_end)
     write_file(name, added)
-    press(process, key, "Not exported: {name} isn't an earlier")
+    press(process, key, "Not exported: {name} {refusal}")
     expect read_file(name) == added
 
-    write_file(name, sheet.replace("\r\n", if has_lf { "\n" } else { "\r\n" }))
+    write_file(name, sheet.replace("\r\n", line_end))
     press(process, "{tab_to("G1")}x{key}", "Exported")
     expect contents_of(name).lines() != sheet.lines()
+    expect earlier is :own_scan or rows_in(name).size == 1 + 12
   })
 }
 
