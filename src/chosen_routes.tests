@@ -5,6 +5,7 @@ import ./bench { example, example_with_detour, read_plan }
 import ./machine { contents_of, expect_refusal, press, quit, screen, start, tab_to }
 import ./main { on_machine }
 import ./plan { Plan }
+import ./typing { Desk, left }
 
 // The panel's row of route numbers.
 fn routes(a: Str, b: Str) -> Text { "route {a.pad_start(9)} {b.pad_start(9)}" }
@@ -61,6 +62,22 @@ test "route 99 is saved within a moment, and a file with 100 or 0 is refused" wi
     saved = read_file("lab.json") else panic("it was saved")
     for number in ["100", "0"] { expect_refusal(saved.replace("99", number), `"routes.a"`) }
   })
+}
+
+test "the matched route stays while the source is renamed and moved, and that's undone" {
+  var desk = Desk.showing(example_with_detour())
+  desk.press_at(3, 15, "a=")
+  for (keys, source, total) in [
+    ("nPump\r", "Pump", "796.972"),
+    (" {left} ", "Pump", "821.972"),
+    ("u", "Pump", "796.972"),
+    ("u", "S1", "796.972"),
+  ] {
+    shown = desk.press(keys)
+    expect shown.contains("{source} to BS1") and shown.contains(routes("2", "1"))
+    expect shown.contains("MATCHED") and shown.contains("Leave T1 at 96.815 mm.")
+    expect shown.contains("total   {total}   {total}")
+  }
 }
 
 test "undoing the loss of the source or the meeting point brings back the matched route"

@@ -107,6 +107,38 @@ test "with no scan, E gives the reason and leaves an earlier one as it was" with
   })
 }
 
+test "a new table has nothing to export until it's changed, and then only headings" with scenarios {
+  on_machine(() => {
+    process = start("new.json")
+    press(process, "\t", "The table is empty.")
+    press(process, "E", "Not exported: A and B must both reach the meeting point.")
+    press(process, "e", "Not exported: nothing is saved yet.")
+    expect all_files().is_empty()
+    press(process, "o1\re", "Exported 0 mounts to holes.csv.")
+    expect rows_in("holes.csv")
+      == ["name,kind,column,row,x_mm,y_mm,facing_degrees,screw_holes,settings"]
+  })
+}
+
+test "work that's NOT SAVED is still exported" with scenarios {
+  on_machine(() => {
+    process = start_example()
+    write_file("lab.json", example + "\n")
+    press(process, "=", "NOT SAVED")
+    press(process, "e", "Exported 13 mounts to holes.csv.")
+    expect rows_in("holes.csv")[5].contains("at 65.131 of 100 mm")
+    press(process, "E", "Exported 687 positions")
+    expect rows_in("scan.csv").size == 1 + 687 and screen(process).contains("NOT SAVED")
+  })
+}
+
+test "e and E in a name export nothing" with scenarios {
+  on_machine(() => {
+    press(start_example(), tab_to("M1") + "nEe\r", "Ee: mirror")
+    expect read_file("holes.csv") is none and read_file("scan.csv") is none
+  })
+}
+
 test "E does nothing while a mount is carried" with scenarios {
   on_machine(() => {
     process = start_example()

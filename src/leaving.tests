@@ -133,6 +133,30 @@ test "however she leaves, her work is saved, or in a copy that replaced nothing,
   })
 }
 
+test "if the layout's folder is gone, the work is printed, with both reasons" with scenarios {
+  on_machine(() => {
+    write_file("tables/lab.json", example)
+    process = start("tables/lab.json")
+    scenarios.main_host().edit_disk(disk => {
+      disk.files.retain((name, _) => name != "tables/lab.json")
+      disk.folders.retain((name, _) => name != "tables")
+      disk.files["renamed/lab.json"] = copy example.bytes
+    })
+
+    press(process, "=", "NOT SAVED")
+    process.type_text("q")
+    expect process.wait_for_exit(10s) == 1
+
+    matched = bench.read_plan(example.replace(`"position": 25`, `"position": 65.131`))
+    expect process.terminal_output().replace("\r", "").contains(matched.to_json())
+    expect process.stderr()
+      == "optical-table: the layout is printed above, since it can't be saved: "
+        + "tables/lab.json: no such file or folder\n"
+        + "optical-table: a copy can't be saved either: "
+        + "tables/lab.json.unsaved: no such file or folder\n"
+  })
+}
+
 test "two windows that close at once each leave a copy of their own" with scenarios {
   on_machine(() => {
     (first, second) = (start(), start())

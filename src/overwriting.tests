@@ -1,5 +1,5 @@
 // Which files an export replaces, and which it leaves alone.
-import server/scenarios { read_file, write_file }
+import server/scenarios { read_file, read_file_bytes, write_file }
 import ./bench { example }
 import ./export
 import ./machine { contents_of, press, rows_in, saved_names, start, start_example, tab_to }
@@ -137,6 +137,42 @@ test "exports that are untouched, emptied or given LF line ends are replaced" wi
     press(process, "I5\r" + tab_to("F1") + "xE", "Exported 413 positions")
     press(process, "e", "Exported 12 mounts")
     expect rows_in("scan.csv").size == 1 + 413 and rows_in("holes.csv").size == 1 + 12
+  })
+}
+
+test "a scan of which only the headings are left is replaced" with scenarios {
+  on_machine(() => {
+    process = start_example()
+    press(process, "E", "Exported 687 positions")
+    write_file("scan.csv", rows_in("scan.csv")[0] + "\r\n")
+    press(process, "\t", "S1: source")
+    press(process, "E", "Exported 687 positions")
+    expect rows_in("scan.csv").size == 1 + 687
+  })
+}
+
+test "a scan that's cut off in its headings, or isn't UTF-8, is left alone" with scenarios {
+  on_machine(() => {
+    process = start_example()
+    press(process, "E", "Exported 687 positions")
+    sheet = contents_of("scan.csv")
+    damaged = each(concat([sheet.first_bytes(10)]), concat([sheet, [0xFF, 0xFE]]))
+    write_file("scan.csv", damaged)
+    press(process, "E", "Not exported: scan.csv isn't an earlier scan. Move it away first.")
+    expect read_file_bytes("scan.csv") == damaged
+  })
+}
+
+test "an export says so if a folder has taken its name" with scenarios {
+  on_machine(() => {
+    process = start_example()
+    press(process, "E", "Exported 687 positions")
+    scenarios.main_host().edit_disk(disk => {
+      disk.files.retain((name, _) => name != "scan.csv")
+      disk.folders["scan.csv"] = true
+    })
+
+    press(process, "E", "Not exported: scan.csv: it's a folder")
   })
 }
 

@@ -1,7 +1,7 @@
 import extra/tui
 import ./bench { cube_of, mount }
 import ./grid { Hole }
-import ./typing { Desk, down, left, right, up }
+import ./typing { Desk, down, left, right, up, with_example }
 
 test "a mount that's put on a beam is turned to meet it" {
   var desk = Desk([])
@@ -64,6 +64,31 @@ test "a carried mount can't be put on another, and Esc puts it back" {
   expect desk.press("xu ").contains("It doesn't fit here")
   expect desk.press("\x1b").contains("M1: mirror on hole 4,10")
   expect desk.press("u").contains("nothing to undo")
+}
+
+test "Enter carries a mount as Space does, and Delete removes it" {
+  var desk = with_example()
+  expect desk.press_at(7, 15, "\r").contains("Carrying G1 over hole 7,15: it fits")
+  expect desk.press("{right}\r").contains("G1: glass on hole 8,15")
+  screen = desk.press("\x1b[3~")
+  for text in ["total   728.342   653.342", "Slide T1 37.500 mm back,", "to 62.500 mm."] {
+    expect screen.contains(text)
+  }
+}
+
+test "a key that needs a mount says so on an empty hole" {
+  var desk = with_example()
+  expect desk.press(each("x", "r", " ", "n", "*", "c", "+")).contains("There's no mount here.")
+}
+
+test "a and * say why they can do nothing" {
+  (column, row, keys, reason) = each(
+    (3, 9, "a", "That photon has no longer route."),
+    (18, 15, "*", "Only a source, a splitter or a detector can be marked."),  // M1
+    (12, 7, "xa", "No paths are being compared."),                            // BS1
+  )
+  var desk = with_example()
+  expect desk.press_at(column, row, keys).contains(reason)
 }
 
 test "each kind of mount is placed by the key that the README gives" {
