@@ -1,10 +1,7 @@
 #!/usr/bin/env python3
-"""Runs the built program on the largest table, with a mount on nearly every hole.
-
-Sources of every color shine into a field of splitters that's walled in by mirrors, so there are
-loops everywhere and far too many routes to list.
-"""
-import csv, fcntl, json, os, pty, select, signal, struct, subprocess, termios, time
+"""Runs the built program on the largest tables: to edit and export, to scan, and to be hung up on."""
+import csv, signal, time
+from terminal import Terminal, read_layout, write_layout
 
 COLUMNS, ROWS = 240, 80
 COLORS = ["infrared", "infrared", "violet", "green", "red", "telecom"]
@@ -16,6 +13,11 @@ def mount(name, column, row, angle, **part):
 
 
 def full_table():
+    """A mount on nearly every hole.
+
+    Sources of every color shine into a field of splitters that's walled in by mirrors, so there are
+    loops everywhere and far too many routes to list.
+    """
     mounts = [mount("T1", COLUMNS - 1, 40, 8, kind="slide", travel=25, position=5)]
     taken = {(column, row) for column in (COLUMNS - 1, COLUMNS) for row in (40, 41)}
     for i in range(3):
@@ -55,111 +57,89 @@ def longest_scan():
     return {"size": {"columns": COLUMNS, "rows": ROWS}, "meeting": "BS1", "tolerance": 100, "mounts": mounts}
 
 
-def press(keys, expected):
-    """Types the keys, and waits for the text."""
-    start, shown = time.time(), b""
-    os.write(terminal, keys.encode())
-    while expected.encode() not in shown:
-        assert select.select([terminal], [], [], 60)[0], f"it didn't show {expected}: {shown[-500:]}"
-        shown += os.read(terminal, 1 << 16)
-    print(f"{keys!r} took {time.time() - start:.2f} s")
+def open_table(layout):
+    write_layout("lab.json", layout)
+    return Terminal("lab.json", columns=160, rows=50)
 
 
-def wait_for_exit():
-    deadline = time.time() + 60
-    while program.poll() is None and time.time() < deadline:
-        if select.select([terminal], [], [], 0.1)[0]:
-            os.read(terminal, 1 << 16)
-    return program.poll()
+def read_rows(path):
+    with open(path, newline="") as file:
+        return list(csv.DictReader(file))
 
 
-layout = full_table()
-with open("lab.json", "w") as file:
-    json.dump(layout, file)
+def expect_scan(first, last, delays):
+    """It goes from `first` to `last` µm by 1 µm, with these delays at its ends and its middle."""
+    rows = read_rows("scan.csv")
+    assert [row["position_mm"] for row in rows] == [f"{at / 1000:.3f}" for at in range(first, last + 1)]
+    assert [rows[at]["b_later_ps"] for at in (0, len(rows) // 2, -1)] == delays
 
-terminal, its_end = pty.openpty()
-fcntl.ioctl(terminal, termios.TIOCSWINSZ, struct.pack("HHHH", 50, 160, 0, 0))
-mode_before = termios.tcgetattr(its_end)
-program = subprocess.Popen([os.environ["PROGRAM"], "lab.json"], stdin=its_end, stdout=its_end)
-try:
-    press("", "in a loop")
-    # Only the cells that change are sent, so Ctrl-L asks for them all.
-    press("\x1b[C\x0c", "X4_40: splitter")
-    press("x\x0c", "Hole 4,40")
-    press("a\x0c", " 2+")
-    press("w\x0c", "Photon A, route 2")
-    press("qi\x0c", "Scan for the dip")
-    press("qE", "Not exported")
-    press("e", "Exported")
-    press("\x0c", "Hole 4,40")
-    press("e", "Exported")  # over the first, all of whose rows are now read
-    os.write(terminal, b"q")
-    assert wait_for_exit() == 0
-finally:
-    program.kill()
 
-assert termios.tcgetattr(its_end) == mode_before, "the terminal wasn't put back"
-with open("lab.json") as file:
-    saved = json.load(file)
-assert len(saved["mounts"]) == len(layout["mounts"]) - 1 and saved["routes"] == {"a": 2, "b": 1}
-with open("holes.csv", newline="") as file:
-    holes = [hole for row in csv.DictReader(file) for hole in row["screw_holes"].split()]
-assert len(holes) == len(set(holes)) == COLUMNS * ROWS - 1 and "(4,40)" not in holes
+def a_full_table_is_edited_saved_and_exported():
+    layout = full_table()
+    with open_table(layout) as terminal:
+        terminal.wait_for("in a loop")
+        terminal.press("\x1b[C\x0c", "X4_40: splitter")
+        terminal.press("x\x0c", "Hole 4,40")
+        terminal.press("a\x0c", " 2+")
+        terminal.press("w\x0c", "Photon A, route 2")
+        terminal.press("qi\x0c", "Scan for the dip")
+        terminal.press("qE", "Not exported")
+        terminal.press("e", "Exported")
+        terminal.press("\x0c", "Hole 4,40")
+        terminal.press("e", "Exported")  # over the first, all of whose rows are now read
+        terminal.quit()
 
-with open("long.json", "w") as file:
-    json.dump(longest_scan(), file)
+    saved = read_layout("lab.json")
+    assert len(saved["mounts"]) == len(layout["mounts"]) - 1 and saved["routes"] == {"a": 2, "b": 1}
+    holes = [hole for row in read_rows("holes.csv") for hole in row["screw_holes"].split()]
+    assert len(holes) == len(set(holes)) == COLUMNS * ROWS - 1 and "(4,40)" not in holes
 
-program = subprocess.Popen([os.environ["PROGRAM"], "long.json"], stdin=its_end, stdout=its_end)
-try:
-    press("", "MATCHABLE")
-    press("i\x0c", "from 312.491 to 412.509 mm: 100019 positions")
-    press("qE", "Exported 100019 positions")
-    os.write(terminal, b"q")
-    assert wait_for_exit() == 0
-finally:
-    program.kill()
 
-with open("scan.csv", newline="") as file:
-    rows = list(csv.DictReader(file))
-assert [row["position_mm"] for row in rows] == [f"{at / 1000:.3f}" for at in range(312_491, 412_510)]
-assert [rows[at]["b_later_ps"] for at in (0, 50_009, -1)] == ["-333.624", "0.000", "333.624"]
+def the_longest_scan_by_the_programs_own_step_is_exported():
+    with open_table(longest_scan()) as terminal:
+        terminal.wait_for("MATCHABLE")
+        terminal.press("i\x0c", "from 312.491 to 412.509 mm: 100019 positions")
+        terminal.press("qE", "Exported 100019 positions")
+        terminal.quit()
 
-# The widest dip makes a longer scan still, once the step is set to 1 µm.
-widest = longest_scan()
-widest["mounts"][0]["part"].update(a="telecom", b="telecom", bandwidth=0.1)
-with open("wide.json", "w") as file:
-    json.dump(widest, file)
+    expect_scan(312_491, 412_509, ["-333.624", "0.000", "333.624"])
 
-program = subprocess.Popen([os.environ["PROGRAM"], "wide.json"], stdin=its_end, stdout=its_end)
-try:
-    press("", "MATCHABLE")
-    press("I1\ri\x0c", "from 301.929 to 423.071 mm: 121143 positions")
-    press("qE", "Exported 121143 positions")
-    press("i\x0c", "E exports")
-    press("E", "Exported 121143 positions")
-    os.write(terminal, b"q")
-    assert wait_for_exit() == 0
-finally:
-    program.kill()
 
-with open("scan.csv", newline="") as file:
-    rows = list(csv.DictReader(file))
-assert [row["position_mm"] for row in rows] == [f"{at / 1000:.3f}" for at in range(301_929, 423_072)]
-assert [rows[at]["b_later_ps"] for at in (0, 60_571, -1)] == ["-404.086", "0.000", "404.086"]
+def the_widest_dip_makes_a_longer_scan_still_by_a_step_of_one_micrometer():
+    layout = longest_scan()
+    layout["mounts"][0]["part"].update(a="telecom", b="telecom", bandwidth=0.1)
+    with open_table(layout) as terminal:
+        terminal.wait_for("MATCHABLE")
+        terminal.press("I1\ri\x0c", "from 301.929 to 423.071 mm: 121143 positions")
+        terminal.press("qE", "Exported 121143 positions")
+        terminal.press("i\x0c", "E exports")
+        terminal.press("E", "Exported 121143 positions")
+        terminal.quit()
 
-# Each turn takes a while on this table, so a key that's held down piles up minutes of work.
-program = subprocess.Popen([os.environ["PROGRAM"], "lab.json"], stdin=its_end, stdout=its_end)
-try:
-    press("", "in a loop")
-    with open("lab.json", "a") as file:
-        file.write("edited by hand")
-    press("nMine\r\x0c", "SAVED")
-    os.write(terminal, b"r" * 500)
-    time.sleep(1)
-    program.send_signal(signal.SIGHUP)
-    assert wait_for_exit() == -signal.SIGHUP
-finally:
-    program.kill()
+    expect_scan(301_929, 423_071, ["-404.086", "0.000", "404.086"])
 
-with open("lab.json.unsaved") as file:
-    assert any(mount["name"] == "Mine" for mount in json.load(file)["mounts"])
+
+def a_hangup_keeps_unsaved_work_though_keys_have_piled_up():
+    """Each turn takes a while on this table, so a key that's held down piles up minutes of work."""
+    with open_table(full_table() | {"routes": {"a": 2, "b": 1}}) as terminal:
+        terminal.wait_for("in a loop")
+        with open("lab.json", "a") as file:
+            file.write("edited by hand")
+        terminal.press("nMine\r\x0c", "SAVED")
+        terminal.type("r" * 500)
+        time.sleep(1)
+        terminal.program.send_signal(signal.SIGHUP)
+        assert terminal.wait_for_exit() == -signal.SIGHUP
+
+    assert any(mount["name"] == "Mine" for mount in read_layout("lab.json.unsaved")["mounts"])
+
+
+for test in [
+    a_full_table_is_edited_saved_and_exported,
+    the_longest_scan_by_the_programs_own_step_is_exported,
+    the_widest_dip_makes_a_longer_scan_still_by_a_step_of_one_micrometer,
+    a_hangup_keeps_unsaved_work_though_keys_have_piled_up,
+]:
+    start = time.time()
+    test()
+    print(f"{test.__name__} took {time.time() - start:.2f} s")
