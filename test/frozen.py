@@ -4,14 +4,7 @@
 The program only ends when its time to stop has run out, so all the cases run at once.
 """
 import concurrent.futures, itertools, os, pathlib, resource, signal, tempfile, termios, time
-from terminal import Terminal, read_layout
-
-EXAMPLE = (pathlib.Path(__file__).parent.parent / "examples/hong-ou-mandel.json").read_text()
-
-
-def position_of_t1(path):
-    mounts = read_layout(path)["mounts"]
-    return next(float(mount["part"]["position"]) for mount in mounts if mount["name"] == "T1")
+from terminal import EXAMPLE, Terminal, position_of_t1
 
 
 # Each way to freeze returns where T1 stands after the last edit that the program has taken.

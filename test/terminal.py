@@ -1,7 +1,8 @@
 """Runs the built program on a pseudo-terminal, for the scripts beside this file."""
-import fcntl, json, os, pathlib, pty, select, struct, subprocess, termios, time
+import fcntl, json, os, pathlib, pty, re, select, struct, subprocess, termios, time
 
 PROGRAM = os.path.abspath(os.environ["PROGRAM"])
+EXAMPLE = (pathlib.Path(__file__).parent.parent / "examples/hong-ou-mandel.json").read_text()
 PATIENCE = 60  # seconds
 FRAME_END = b"\x1b[?2026l"
 
@@ -14,6 +15,11 @@ def write_layout(path, layout):
     pathlib.Path(path).write_text(json.dumps(layout))
 
 
+def position_of_t1(path):
+    mounts = read_layout(path)["mounts"]
+    return next(float(mount["part"]["position"]) for mount in mounts if mount["name"] == "T1")
+
+
 class Terminal:
     """A terminal on which the program has opened a layout. Leaving `with` kills the program.
 
@@ -23,6 +29,7 @@ class Terminal:
     def __init__(self, layout, folder=".", columns=80, rows=24, is_controlling=False):
         self.our_end, self.its_end = pty.openpty()
         fcntl.ioctl(self.our_end, termios.TIOCSWINSZ, struct.pack("HHHH", rows, columns, 0, 0))
+        self.columns, self.rows, self.output = columns, rows, bytearray()
         self.first_mode = self.mode()
         self.program = subprocess.Popen(
             [PROGRAM, layout], cwd=folder, start_new_session=True,
@@ -53,7 +60,9 @@ class Terminal:
     def read(self, seconds):
         """Returns the next output, which is empty if none comes in time."""
         is_ready = select.select([self.our_end], [], [], seconds)[0]
-        return os.read(self.our_end, 1 << 16) if is_ready else b""
+        more = os.read(self.our_end, 1 << 16) if is_ready else b""
+        self.output += more
+        return more
 
     def wait_for(self, text):
         """Waits for the text to be sent. Only the cells that change are, unless Ctrl-L asks for all.
@@ -65,6 +74,30 @@ class Terminal:
             more = self.read(PATIENCE)
             assert more, f"it didn't show {text}: {sent[-500:]}"
             sent += more
+
+    def screen(self):
+        """The text that the output so far has left on the screen."""
+        cells, row, column = {}, 0, 0
+        for numbers, command, char in re.findall(r"\x1b\[([0-9;?]*)([A-Za-z])|(.)", self.output.decode()):
+            if char:
+                cells[row, column] = char
+                column += 1
+            elif command == "H":
+                row, column = (int(number) - 1 for number in numbers.split(";"))
+            elif numbers + command == "2K":
+                cells = {cell: char for cell, char in cells.items() if cell[0] != row}
+            elif numbers + command == "2J":
+                cells = {}
+            else:
+                assert command in "mhl", f"{numbers}{command} isn't a style or a mode"
+        return "\n".join(
+            "".join(cells.get((row, column), " ") for column in range(self.columns)) for row in range(self.rows)
+        )
+
+    def wait_for_screen(self, text):
+        """Waits for the text to be on the screen, however many frames it took to get there."""
+        while not self.output.endswith(FRAME_END) or text not in self.screen():
+            assert self.read(PATIENCE), f"it didn't show {text}:\n{self.screen()}"
 
     def press(self, keys, expected):
         self.type(keys)
