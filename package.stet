@@ -3,6 +3,6 @@ stet 55 sha384:26ddffcae810c9e652173bd82c143449b901fbec22662ef3d37be99e9c436ea6b
 // All that this program may access. If its code needs more, stet check says what to add.
 limits src/main.stet
   // FILE.unsaved goes beside FILE, in whatever folder that is, and no narrower list can say so. The
-  // claims in src/main.stet and src/storage.stet limit what's written.
+  // claims in src/main.stet, src/storage.stet and src/exporting.stet limit what's written.
   may edit anything
-  only src/main, src/storage may use files
+  only src/exporting, src/storage may use files

@@ -8,6 +8,7 @@ import ./mounts { Kind, Mm, Mount, Slide }
 import ./placing
 import ./plan { Plan, RouteNumbers, max_route_number }
 import ./scan { Scan }
+import ./sheets { Sheet }
 
 part proofs/app
 
@@ -37,6 +38,7 @@ pub type App {
   pub prompt: Prompt? = none,
   pub page: Page? = none,
   pub save_problem: Text? = none,
+  wanted_export: Sheet? = none,
   past: List<Frozen<Plan>> = [],
   undone: List<Frozen<Plan>> = [],
 }
@@ -340,4 +342,14 @@ pub fn App.scan(self) -> Scan {
   found = scan.find(@light.value, @comparison.value, @plan.tolerance, @plan.step)
   proof scan.finds_dip_as_compared(found, shown(@plan.value, @held), @light.value)
   found
+}
+
+// Closes any page, so that the outcome can be seen. The sheet is written by whoever has the files.
+pub fn App.ask_to_export(edit self, sheet: Sheet) { (@page, @wanted_export) = (none, sheet) }
+
+// Returns each wish just once, and none while a mount is carried.
+pub fn App.take_wanted_export(edit self) -> Sheet? {
+  claim result is none or @held is none
+
+  if @held is none { @wanted_export.take() } else { none }
 }

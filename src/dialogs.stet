@@ -4,36 +4,31 @@ import extra/tui { Style }
 import ./adjusting
 import ./app { App, Question }
 import ./glyphs
+import ./keys
 import ./mounts
 import ./report
 
 const help: Str = embed "help.txt"
 
-// Returns true if the user has asked, on the scan's page, to export the scan.
-pub fn show(edit app: App) -> Bool {
+pub fn show(edit app: App) {
   if app.prompt?.question is some(question) { prompt_dialog(edit app, question) }
-  page = app.page else return false
+  page = app.page else return
   title = match page {
     :help => "Keys"
     :report => "Paths and beams"
     :scan => "Scan for the dip"
   }
 
-  can_export = page is :scan and app.held is none
-  keys: Str = if can_export { "E exports, Esc closes" } else { "Esc closes" }
-  var wants_export = false
-  ui.dialog(page.name, "{title} ({keys})", width: :fill, height: :fill, () => {
+  hint: Str = if keys.page_offers_export(app) { "E exports, Esc closes" } else { "Esc closes" }
+  ui.dialog(page.name, "{title} ({hint})", width: :fill, height: :fill, () => {
     match page {
       :help => ui.scroll("help", () => ui.text(help))
       :report => report_list(app)
       :scan => scan_page(app)
     }
 
-    if can_export and ui.is_pressed(:char('E')) { (app.page, wants_export) = (none, true) }
-    if ui.is_pressed(:escape) or ui.is_pressed(:char('q')) { app.page = none }
+    keys.handle_page(edit app)
   })
-
-  wants_export
 }
 
 fn report_list(app: App) {

@@ -1,9 +1,10 @@
-// What each key does.
+// What each key does, except in a prompt.
 import extra/term_ui as ui
 import extra/tui { Key }
 import ./app { App }
 import ./grid { Heading }
 import ./mounts { Kind }
+import ./sheets { Sheet }
 
 pub table placing_key(kind: Kind) -> Char {
   :source   => 'p'
@@ -14,6 +15,11 @@ pub table placing_key(kind: Kind) -> Char {
   :slide    => 't'
   :detector => 'd'
   :block    => 'k'
+}
+
+table export_key(sheet: Sheet) -> Char {
+  :holes => 'e'
+  :scan  => 'E'
 }
 
 const arrows: [(Key, Heading); 4] = [
@@ -75,4 +81,17 @@ fn handle_empty_handed(edit app: App) {
   if ui.is_pressed(:char('B')) { app.change_route(:b, is_longer: false) }
   if ui.is_pressed(:char('u')) { app.undo() }
   if ui.is_pressed(:char('U')) { app.redo() }
+  for sheet in Sheet.all { handle_export(edit app, sheet) }
+}
+
+// Call this inside the page's dialog, since no other shortcuts count while that's open.
+pub fn handle_page(edit app: App) {
+  if page_offers_export(app) { handle_export(edit app, :scan) }
+  if ui.is_pressed(:escape) or ui.is_pressed(:char('q')) { app.page = none }
+}
+
+pub fn page_offers_export(app: App) -> Bool { app.page is some(:scan) and app.held is none }
+
+fn handle_export(edit app: App, sheet: Sheet) {
+  if ui.is_pressed(:char(export_key(sheet))) { app.ask_to_export(sheet) }
 }

@@ -11,24 +11,12 @@ import terminal
 import extra/term_ui as ui
 import ./app { App, Notice }
 import ./backlog { Backlog, BackloggedScreen, Unsent }
-import ./export { Sheet }
-import ./grid { Column, Row, TableSize }
+import ./exporting
+import ./grid { TableSize }
+import ./options { Options }
 import ./plan { Plan }
 import ./storage { PlanFile }
 import ./view
-
-// Lays out mirrors, splitters and detectors on an optical table, and compares two photons' paths.
-data Options {
-  file: cli.File,
-  export: cli.File?,     // where the e key writes the hole positions, in place of holes.csv
-  scan: cli.File?,       // where the E key writes the scan, in place of scan.csv
-  columns: Column = 24,  // holes from left to right, if FILE is new
-  rows: Row = 18,        // holes from front to back, if FILE is new
-}
-
-Options is cli.Cli {
-  file as "FILE", export as "--export CSV", scan as "--scan CSV"
-}
 
 // How long the program has to finish after a signal such as SIGTERM. One edit of a full table
 // can take several seconds on a high route, and has to end before the work can be saved.
@@ -40,8 +28,7 @@ claim never uses files except [
   files.read,
   storage.PlanFile.save,
   storage.save_copy,
-  export_holes,
-  export_scan,
+  exporting.export_sheet,
 ]
 
 type State { app: App, file: PlanFile }
@@ -56,103 +43,20 @@ fn save(path: Path, edit state: State) {
   state.app.save_problem = none
 }
 
-// Whether there's a file that holds anything but an export of this kind, such as another table's
-// layout, or a scan with counts added.
-fn holds_other_work(path: Path, sheet: Sheet) -> Bool {
-  stat = io.stat(path) else return false
-  if stat.kind is not :file or stat.size == 0 { return false }
-
-  // A file of some other kind may be huge, so it's only read on if it starts like an export.
-  (file, first_row) = (io.open(path), sheet.first_row())
-  if file.read_exact(0, first_row.size) != first_row.bytes { return true }
-  not sheet.is_form_of(file.read_all().utf8() else return true)
-}
-
-// Returns why it wasn't written, or none if it was.
-fn write_export(options: Options, sheet: Sheet, path: Path, contents: Str) -> Text? {
-  {
-    // Until the layout's file exists, there's no telling whether the two names are one file.
-    if not io.exists(options.file.path()) { return "nothing is saved yet." }
-    if io.is_same_file(path, options.file.path()) { return "that would overwrite the layout." }
-    if holds_other_work(path, sheet) {
-      return "{path.display()} isn't {sheet.description}. Move it away first."
-    }
-
-    io.save(path, contents)
-  } catch e {
-    return "{e.unquoted()}"
-  }
-
-  none
-}
-
-// While a mount is carried, the screen shows holes that the plan doesn't have yet.
-fn export_holes(options: Options, app: App) -> Notice {
-  proved require app.held is none
-
-  // What's written is the layout that's drawn, and never over the layout's own file or other work.
-  claim never uses files except [files.read, io.save]
-  claim before io.save(target, contents) {
-    contents == export.to_csv(app.light.layout).bytes
-      and last io.is_same_file(target, own) returned false
-      and own == options.file.path()
-      and last holds_other_work(target, :holes) returned false
-  }
-
-  layout = app.plan.layout
-  path: Path = options.export?.path() else "holes.csv"
-  if write_export(options, :holes, path, export.to_csv(layout)) is some(reason) {
-    return :refused("Not exported: {reason}")
-  }
-
-  :done("Exported {layout.mounts.size.with_noun("mount", "mounts")} to {path.display()}.")
-}
-
-fn export_scan(options: Options, app: App) -> Notice {
-  proved require app.held is none
-
-  // What's written is the scan on the page, under the same rules as the holes.
-  claim never uses files except [files.read, io.save]
-  claim before io.save(target, contents) {
-    app.scan() returns scan
-      and contents == export.scan_to_csv(scan).bytes
-      and last io.is_same_file(target, own) returned false
-      and own == options.file.path()
-      and last holds_other_work(target, :scan) returned false
-  }
-
-  scan = app.scan() catch no_scan { return :refused("Not exported: {no_scan.reason()}") }
-  path: Path = options.scan?.path() else "scan.csv"
-  if write_export(options, :scan, path, export.scan_to_csv(scan)) is some(reason) {
-    return :refused("Not exported: {reason}")
-  }
-
-  text = "Exported {scan.counted()} to {path.display()}."
-  if scan.sweep.is_cut_short() {
-    :warned("{text} {scan.warnings().join(" ")}")
-  } else {
-    :done(text)
-  }
-}
-
 // The view, and the saving and exporting that it leaves to this module because they need files.
 fn show(options: Options, edit state: State) {
   // After a signal, keys that have piled up would use the time that the last save needs.
   if not tasks.yield_now() { return }
 
-  page_wants_export = view.show(edit state.app)
+  view.show(edit state.app)
   if not state.file.holds(state.app.plan.value) and ui.every("save", save_interval) {
     save(options.file.path(), edit state)
   }
 
-  if state.app.held is none and ui.is_pressed(:char('e')) {
+  // The layout is saved first, since an export is refused until the layout's file exists.
+  if state.app.take_wanted_export() is some(sheet) {
     save(options.file.path(), edit state)
-    state.app.notice = export_holes(options, state.app)
-  }
-
-  if state.app.held is none and (page_wants_export or ui.is_pressed(:char('E'))) {
-    save(options.file.path(), edit state)
-    state.app.notice = export_scan(options, state.app)
+    state.app.notice = exporting.export_sheet(options, state.app, sheet)
   }
 }
 

@@ -1,7 +1,7 @@
 // Which files an export replaces, and which it leaves alone.
 import server/scenarios { read_file, read_file_bytes, write_file }
 import ./bench { example }
-import ./export
+import ./sheets
 import ./machine { contents_of, press, rows_in, saved_names, start, start_example, tab_to }
 import ./main { on_machine }
 import ./plan { Plan }
@@ -215,7 +215,7 @@ test "an export replaces an earlier sheet of its kind, but never one with anythi
     press(process, "o0\r{key}", "Exported")
     sheet = match earlier {
       :own_scan | :own_holes => contents_of(name)
-      :holes_of_another_table(seed) => export.to_csv(bench.random_table(seed))
+      :holes_of_another_table(seed) => sheets.holes_to_csv(bench.random_table(seed))
     }
 
     added = with_addition(sheet, addition).replace("\r\n", line_end)

@@ -7,7 +7,7 @@ import ./comparison { Paths }
 import ./mounts { Color, Filter, Glass, Nm, Part, Source }
 import ./optics { Ray }
 import ./plan { Plan }
-import ./export
+import ./sheets
 import ./typing { Desk, right, with_example }
 
 // The lines on the scan's page.
@@ -25,7 +25,7 @@ fn Desk.page(edit self) -> List<Text> {
 
 // The rows that E would write, without the headings.
 fn Desk.rows(self) -> List<Text> {
-  export.scan_to_csv(@app.scan()).lines()[1..].map(line => "{line}")
+  sheets.scan_to_csv(@app.scan()).lines()[1..].map(line => "{line}")
 }
 
 const usual_page: List<Text> = [
@@ -435,8 +435,8 @@ test "on random tables, the page is as worked out by hand, and tracing again giv
 
       expect by_hand(light, paths) == scan.lines()[..2]
       seen.increment("scan")
-      sheet = export.scan_to_csv(scan)
-      expect export.Sheet.scan.is_form_of(sheet)
+      sheet = sheets.scan_to_csv(scan)
+      expect sheets.Sheet.scan.is_form_of(sheet)
       rows = sheet.lines()[1..].map(row => "{row}")
       (first, last) = (rows[0].cut(',').0, rows[rows.size - 1].cut(',').0)
       expect scan.lines()[3].contains("from {first} to {last} mm: {rows.size} positions")

@@ -12,8 +12,8 @@ import ./mounts { Kind }
 import ./panel
 
 // This runs again after every key or timer, so change the state only inside a handler, such as
-// `if ui.is_pressed(…)`. Returns true if the scan's page has asked for the scan to be exported.
-pub fn show(edit app: App) -> ignorable Bool {
+// `if ui.is_pressed(…)`.
+pub fn show(edit app: App) {
   keys.handle(edit app)
   ui.row(height: :fill, gap: 1, () => {
     ui.canvas((edit frame) => drawing.draw(edit frame, app.light.value, marks(app)))

@@ -18,7 +18,7 @@ data Line {
 
 Line is csv.Csv
 
-fn lines(layout: Layout) -> List<Line> { csv.decode<Line>(to_csv(layout), ',') }
+fn lines(layout: Layout) -> List<Line> { csv.decode<Line>(holes_to_csv(layout), ',') }
 
 test "each mount has its position, its angle and its screw holes" {
   expect lines(table_with([mount("T1", 9, 8, 8, slide(50, 12.5)), mount("M1", 1, 18, 13, :mirror)]))
@@ -103,7 +103,7 @@ test "the exported holes are just those that are drawn with a mount on them" (se
 }
 
 test "any table's holes have the form of the holes, and not of a scan" (seed: u16) {
-  text = to_csv(bench.random_table(seed)).replace("\r\n", each("\r\n", "\n"))
+  text = holes_to_csv(bench.random_table(seed)).replace("\r\n", each("\r\n", "\n"))
   expect Sheet.holes.is_form_of(text) and not Sheet.scan.is_form_of(text)
 }
 

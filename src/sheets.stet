@@ -49,7 +49,7 @@ fn has_three_decimals(cell: Str) -> Bool {
 }
 
 // Millimeters are measured from hole 1,1.
-pub fn to_csv(layout: Layout) -> Text {
+pub fn holes_to_csv(layout: Layout) -> Text {
   var sheet = csv.Writer.for_people(',')
   sheet.write_row(hole_headings)
   for mount in layout.mounts {
