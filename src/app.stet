@@ -2,11 +2,12 @@
 import ./adjusting { Field }
 import ./comparison { Comparison }
 import ./grid { Heading, Hole }
+import ./history { History }
 import ./layout { Refusal }
 import ./light { Light }
 import ./mounts { Kind, Mm, Mount, Slide }
 import ./placing
-import ./plan { Plan, RouteNumbers, max_route_number }
+import ./plan { Plan, max_route_number }
 import ./scan { Scan }
 import ./sheets { Sheet }
 
@@ -39,8 +40,7 @@ pub type App {
   pub page: Page? = none,
   pub save_problem: Text? = none,
   wanted_export: Sheet? = none,
-  past: List<Frozen<Plan>> = [],
-  undone: List<Frozen<Plan>> = [],
+  history: History = History(),
 }
   claim @light.layout == shown(@plan.value, @held).layout
   claim comparison.compare(shown(@plan.value, @held), @light.value) returns _
@@ -74,38 +74,26 @@ fn shown(plan: Plan, held: Held?) -> Plan {
   with_held(plan, held else return plan) catch _ { plan }
 }
 
-// Leaves the user's hands empty. The routes that are chosen now stay, even through an undo, unless
-// the plan has another source or meeting point. It then keeps its own, which for a plan from the
-// history are those that it was left with.
-fn App.change_plan(edit self, take changed: Plan) {
-  if @plan.value.compares_same_mounts(changed) { changed.route_numbers = @plan.route_numbers }
-  @switch_to(Frozen.of(changed), none)
-}
-
-// Makes a change that can be undone. Another source or meeting point starts from the shortest
-// routes.
-fn App.commit(edit self, take changed: Plan) {
+// Makes an edit that can be undone, and leaves the user's hands empty. If it takes a mount away,
+// `removed` is that mount's index.
+fn App.commit(edit self, take changed: Plan, removed: Size? = none) {
   if changed == @plan.value {
     if @held is not none { @hold(none) }
     return
   }
 
-  @past.push(@plan)
-  @undone.clear()
-  changed.route_numbers = RouteNumbers {}
-  @change_plan(changed)
+  edited = @history.record(@plan, changed, removed)
+  @switch_to(Frozen.of(edited), none)
 }
 
 pub fn App.undo(edit self) {
-  earlier = @past.pop() else return @refuse("There's nothing to undo.")
-  @undone.push(@plan)
-  @change_plan(earlier.into_owned())
+  earlier = @history.undo(@plan) else return @refuse("There's nothing to undo.")
+  @switch_to(Frozen.of(earlier), none)
 }
 
 pub fn App.redo(edit self) {
-  later = @undone.pop() else return @refuse("There's nothing to redo.")
-  @past.push(@plan)
-  @change_plan(later.into_owned())
+  later = @history.redo(@plan) else return @refuse("There's nothing to redo.")
+  @switch_to(Frozen.of(later), none)
 }
 
 pub fn App.move_cursor(edit self, heading: Heading, holes: Size) {
@@ -180,7 +168,7 @@ pub fn App.remove(edit self) {
   index = @plan.layout.find_at(@cursor) else return @refuse(no_mount)
   var changed = copy @plan.value
   changed.remove(index)
-  @commit(changed)
+  @commit(changed, removed: index)
 }
 
 // Returns false, and says why, if the mount wouldn't fit.
@@ -193,9 +181,7 @@ fn App.replace(edit self, index: Size, mount: Mount) -> Bool {
     @plan == old @plan
   }
 
-  claim if (old @plan.value).compares_same_mounts(@plan.value) {
-    @plan.route_numbers == old @plan.route_numbers
-  }
+  claim if (old @plan.value).pair() is not none { @plan.route_numbers == old @plan.route_numbers }
 
   var changed = copy @plan.value
   changed.replace(index, mount) catch refusal {

@@ -1,5 +1,6 @@
 import random
 import ./bench
+import ./plan { RouteNumbers }
 
 // A crowded table with a second source, whose splitters have many routes between them.
 fn busy_app(seed: Int) -> App {
@@ -27,7 +28,7 @@ test "the chosen routes last while the same two mounts are compared, and come ba
     for _ in 0..60 {
       app.change_route(if rng.below(2) == 0 { :a } else { :b }, is_longer: true)
       (names, numbers) = (app.compared_names(), app.plan.route_numbers)
-      left_with[app.past.size] = numbers
+      left_with[app.history.past.size] = numbers
       for _ in 0..rng.below(4) { app.jump(is_backward: rng.below(2) == 0) }
       action = rng.below(8)
       match action {
@@ -42,7 +43,7 @@ test "the chosen routes last while the same two mounts are compared, and come ba
         expect app.plan.route_numbers == numbers
         if numbers != RouteNumbers {} { kept += 1 }
       } else if action <= 1 {
-        expect app.plan.route_numbers == left_with.get(app.past.size)
+        expect app.plan.route_numbers == left_with.get(app.history.past.size)
         if app.plan.route_numbers != RouteNumbers {} { brought_back += 1 }
       } else {
         expect app.plan.route_numbers == RouteNumbers {}

@@ -122,18 +122,8 @@ pub fn Plan.meeting_index(self) -> Size? {
   @layout.mounts.find_where(mount => can_be_met_at(mount.part) and @meeting == mount.name)
 }
 
-// Whether a plan that's one change away has the same source and meeting point.
-pub fn Plan.compares_same_mounts(self, changed: Plan) -> Bool {
-  @is_same_mount(@source_index(), changed, changed.source_index())
-    and @is_same_mount(@meeting_index(), changed, changed.meeting_index())
-}
-
-// One change can rename a mount or move it, but not both.
-fn Plan.is_same_mount(self, index: Size?, changed: Plan, changed_index: Size?) -> Bool {
-  (some(i), some(j)) = (index, changed_index) else return false
-  (before, after) = (@layout.mounts[i], changed.layout.mounts[j])
-  before.name == after.name or before.hole == after.hole
-}
+// The indexes of the source and the meeting point, if there are both.
+pub fn Plan.pair(self) -> (Size, Size)? { (try @source_index(), try @meeting_index()) }
 
 data Saved {
   size: TableSize,
