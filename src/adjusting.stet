@@ -3,7 +3,7 @@
 import ./mounts {
   Bandwidth, Color, Filter, Glass, Mm, Mount, Name, Nm, Slide, Source, Thickness, Travel,
 }
-import ./plan { Step, Tolerance }
+import ./plan { ChosenStep, Tolerance }
 
 pub data Rejected { reason: Text }
 
@@ -72,9 +72,9 @@ pub fn read_tolerance(typed: Str) -> Tolerance {
   Tolerance.of(read_number<Mm>(typed)) else fail Rejected { reason: "A tolerance is 0 to 100 mm." }
 }
 
-pub fn read_step(typed: Str) -> Step {
+pub fn read_step(typed: Str) -> ChosenStep {
   rejected = Rejected { reason: "A step is a whole number from 0 to 1000 µm." }
-  Step.of(typed.trim().to_int() else fail rejected) else fail rejected
+  ChosenStep.of(typed.trim().to_int() else fail rejected) else fail rejected
 }
 
 fn with_travel(slide: Slide, length: Mm) -> Slide {

@@ -249,7 +249,7 @@ fn App.set(edit self, question: Question, typed: Str) {
     }
     :step => {
       var changed = copy @plan.value
-      changed.step = adjusting.read_step(typed)
+      changed.chosen_step = adjusting.read_step(typed)
       @commit(changed)
     }
   }
@@ -301,8 +301,7 @@ pub fn App.match_paths(edit self) {
     spec (plan, light) = (@plan.value, @light.value)
     prove identical(shown(plan, none), plan)
     prove comparison.compare(plan, light) returns _
-    mount = @plan.layout.mounts[move.slide]
-    :slide(slide) = mount.part else panic("a verdict names a slide")
+    (mount, slide) = (@plan.layout.mounts[move.slide], move.slide_in(@plan.layout))
     moved = Mount { ..mount, part: :slide(Slide { ..slide, position: move.to }) }
     prove @plan.layout.has_room(moved, move.slide)
     _ = @replace(move.slide, moved)
@@ -320,12 +319,12 @@ pub fn App.scan(self) -> Scan {
     @comparison.value is :paths(paths)
       and (paths.a, paths.b, paths.verdict) is (some(a), some(b), some(:matchable(move)))
       and result.tolerance == @plan.tolerance
-      and result.chosen_step == @plan.step
+      and result.chosen_step == @plan.chosen_step
       and result.follows_advice(@light.layout, a.route, b.route, move)
       and result.finds_dip(@light.layout, a.route, b.route, move.slide)
   }
 
-  found = scan.find(@light.value, @comparison.value, @plan.tolerance, @plan.step)
+  found = scan.find(@light.value, @comparison.value, @plan.tolerance, @plan.chosen_step)
   proof scan.finds_dip_as_compared(found, shown(@plan.value, @held), @light.value)
   found
 }

@@ -59,7 +59,7 @@ test "a bandwidth, a tolerance or a step changes no beam, length, verdict or cho
   seed: u16,
   bandwidth: mounts.Bandwidth,
   tolerance: plan.Tolerance,
-  step: plan.Step,
+  step: plan.ChosenStep,
 ) {
   var app = busy_app(seed)
   for _ in 0..seed % 40 {
@@ -77,6 +77,6 @@ test "a bandwidth, a tolerance or a step changes no beam, length, verdict or cho
   }
 
   expect app.plan.tolerance == tolerance and app.plan.layout.mounts[0].part.bandwidth() == bandwidth
-  expect app.plan.step == step
+  expect app.plan.chosen_step == step
   expect app.light.beams == traced and app.comparison.value == compared
 }

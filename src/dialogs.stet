@@ -56,7 +56,7 @@ fn describe(app: App, question: Question) -> (Text, Text) {
       ("{mount.name}", "{field.title}, now {present}:")
     }
     :tolerance => ("Layout", "Tolerance in mm, now {mounts.short(app.plan.tolerance)}:")
-    :step => ("Layout", "Step in µm (0 for automatic), now {app.plan.step}:")
+    :step => ("Layout", "Step in µm (0 for automatic), now {app.plan.chosen_step}:")
   }
 }
 

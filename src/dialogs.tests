@@ -84,7 +84,7 @@ test "I sets the step wherever the cursor is, and it's undone like any edit" {
 
 test "I does nothing while a mount is carried" {
   var desk = Desk([])
-  expect desk.press("m I5\r").contains("M1: mirror") and desk.app.plan.step == 0
+  expect desk.press("m I5\r").contains("M1: mirror") and desk.app.plan.chosen_step == 0
 }
 
 test "a slide only grows where there's room" {

@@ -43,12 +43,12 @@ spec fn is_delay_of(delay: Int, thickness: Mm) -> Bool {
   500 * thickness.units <= delay <= 600 * thickness.units
 }
 
-// The light goes out to a slide's mirrors and back, so each micrometer of travel counts twice.
-pub const per_slide_step = 2000
+// The path that a micrometer of a slide's travel adds. The light goes out to its mirrors and back.
+pub const path_per_micrometer = 2000
 
 // The air between the hole where light enters a part and the one where it leaves.
 pub fn air_inside(part: Part) -> Int {
-  if part is :slide(slide) { pitch + slide.position.units * per_slide_step } else { 0 }
+  if part is :slide(slide) { pitch + slide.position.units * path_per_micrometer } else { 0 }
 }
 
 // To the nearest micrometer.

@@ -9,6 +9,12 @@ part proofs/matching
 // `slide` is an index in the layout. `travel` is positive toward the slide's far stop.
 pub data Move { slide: Size, to: Position, travel: Mm }
 
+// The slide as it stands before the move, in the layout that was judged.
+pub fn Move.slide_in(self, layout: Layout) -> Slide {
+  :slide(slide) = layout.mounts[@slide].part else panic("a verdict names a slide")
+  slide
+}
+
 // The slide would have to travel this far, which is `excess` past one of its stops.
 pub data Shortfall { slide: Size, travel: Mm, excess: Mm }
 
@@ -17,6 +23,14 @@ pub type Verdict =
   | out_of_range(Shortfall)
   // No slide lengthens one route more than the other.
   | no_slide
+
+// The nanometers that B's path gains on A's for each micrometer that a slide goes back.
+pub type Gain = Int where it != 0
+
+// It's none if both routes go through the slide at `index` equally often.
+pub fn gain_of(a: Route, b: Route, index: Size) -> Gain? {
+  Gain.of((b.passes(index) - a.passes(index)) * lengths.path_per_micrometer)
+}
 
 // A route's length in nanometers, if the slide at `index` stood at `micrometers`.
 spec fn length_at(route: Route, index: Size, slide: Slide, micrometers: Int) -> Int {
@@ -132,20 +146,19 @@ fn judge_mount(layout: Layout, a: Route, b: Route, index: Size) -> Verdict {
   claim not does_better(layout, a, b, index, result)
 
   :slide(slide) = layout.mounts[index].part else return :no_slide
-  extra_passes = b.passes(index) - a.passes(index)
-  if extra_passes == 0 { return :no_slide }
+  gain = gain_of(a, b, index) else return :no_slide
 
-  // The routes are equal at `needed / rate` micrometers. That's kept as a fraction until it has
-  // been compared with the stops, so that rounding can't bring it into range.
-  rate = extra_passes.abs() * lengths.per_slide_step
+  // The routes are equal at `top / bottom` micrometers. That's kept as a fraction until it has been
+  // compared with the stops, so that rounding can't bring it into range.
   gap = b.length() - a.length()
-  needed = slide.position.units * rate + if extra_passes > 0 { -gap } else { gap }
-  if 0 <= needed <= slide.travel.units * rate {
-    to = Mm.units((needed + rate / 2) / rate)
+  bottom = gain.abs()
+  top = slide.position.units * bottom + if gain > 0 { -gap } else { gap }
+  if 0 <= top <= slide.travel.units * bottom {
+    to = Mm.units((top + bottom / 2) / bottom)
     return :matchable(Move { slide: index, to, travel: to - slide.position })
   }
 
-  beyond = Mm.units(if needed < 0 { needed.floor_div(rate) } else { needed.ceil_div(rate) })
-  excess = if needed < 0 { -beyond } else { beyond - slide.travel }
+  beyond = Mm.units(if top < 0 { top.floor_div(bottom) } else { top.ceil_div(bottom) })
+  excess = if top < 0 { -beyond } else { beyond - slide.travel }
   :out_of_range(Shortfall { slide: index, travel: beyond - slide.position, excess })
 }

@@ -123,7 +123,7 @@ fn describe_verdict(layout: Layout, verdict: Verdict) -> Section {
       [
         Run { text: title, style: good },
         Run { text: advice },
-        Run { text: gauge(slide_at(layout, move.slide), move.to) },
+        Run { text: gauge(move.slide_in(layout), move.to) },
       ]
     }
     :out_of_range(shortfall) => {
@@ -139,11 +139,6 @@ fn describe_verdict(layout: Layout, verdict: Verdict) -> Section {
       Run { text: "No slide changes one path against the other." },
     ]
   }
-}
-
-fn slide_at(layout: Layout, index: Size) -> Slide {
-  :slide(slide) = layout.mounts[index].part else panic("a verdict names a slide")
-  slide
 }
 
 // A slide's position grows as its mirrors back away from the beam.

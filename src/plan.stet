@@ -16,8 +16,8 @@ pub type Tolerance = Mm where 0 <= it <= 100
 
 const usual_tolerance: Tolerance = 2
 
-// Micrometers of the slide's travel between a scan's positions, or 0 to leave that to the program.
-pub type Step = Int where 0 <= it <= 1000
+// Whole micrometers of travel between a scan's positions, or 0 to leave that to the program.
+pub type ChosenStep = Int where 0 <= it <= 1000
 
 // `source` and `meeting` are the names of the mounts that the user has marked. A file whose mark
 // named no such mount would be refused, so no plan may have one.
@@ -27,7 +27,7 @@ pub type Plan {
   pub readonly meeting: Name? = none,
   pub route_numbers: RouteNumbers = RouteNumbers {},
   pub tolerance: Tolerance = usual_tolerance,
-  pub step: Step = 0,
+  pub chosen_step: ChosenStep = 0,
 }
   claim @source is none
     or any mount in @layout.mounts { @source == mount.name and is_source(mount.part) }
@@ -131,7 +131,7 @@ data Saved {
   meeting: Name? = none,
   routes: RouteNumbers = RouteNumbers {},
   tolerance: Tolerance = usual_tolerance,
-  step: Step = 0,
+  step: ChosenStep = 0,
   mounts: List<Mount>,
 }
 
@@ -144,7 +144,7 @@ pub fn Plan.to_json(self) -> Text {
     meeting: @meeting,
     routes: @route_numbers,
     tolerance: @tolerance,
-    step: @step,
+    step: @chosen_step,
     mounts: @layout.mounts,
   }
 
@@ -179,6 +179,6 @@ pub fn Plan.from_json(bytes: [u8]) -> Plan {
     meeting: saved.meeting,
     route_numbers: saved.routes,
     tolerance: saved.tolerance,
-    step: saved.step,
+    chosen_step: saved.step,
   }
 }

@@ -28,12 +28,12 @@ test "a plan reads back as it was saved" (
   seed: u16,
   numbers: RouteNumbers,
   tolerance: Tolerance,
-  step: Step,
+  step: ChosenStep,
 ) {
   var plan = Plan(bench.random_table(seed))
   plan.route_numbers = numbers
   plan.tolerance = tolerance
-  plan.step = step
+  plan.chosen_step = step
   _ = plan.mark(seed % plan.layout.mounts.size)
   expect Plan.from_json(plan.to_json()) == plan
 }
@@ -49,7 +49,7 @@ test "an older file, such as the example, gets the usual values" {
   expect not example.contains("step")
   plan = Plan.from_json(example)
   expect plan.layout.mounts.filter_map(one => one.part.bandwidth()) == [10, 10, 10]
-  expect plan.tolerance == 2 and plan.step == 0
+  expect plan.tolerance == 2 and plan.chosen_step == 0
 }
 
 fn complaint(from: Str, to: Str) -> Text {

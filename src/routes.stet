@@ -125,7 +125,7 @@ fn length_at_rest(light: Light, index: Size, meeting: Size) -> Int {
   part = light.layout.mounts[mount].part
   air
     + glass
-    - if part is :slide(slide) { slide.position.units * lengths.per_slide_step } else { 0 }
+    - if part is :slide(slide) { slide.position.units * lengths.path_per_micrometer } else { 0 }
 }
 
 // The same beams under the same number, once the slide at `index` has gone back by `micrometers`.

@@ -3,10 +3,10 @@ import ./comparison { Comparison }
 import ./layout { Layout }
 import ./lengths
 import ./light { Light }
-import ./matching { Move }
+import ./matching { Gain, Move }
 import ./mounts { Bandwidth, Mm, Name, Slide }
 import ./outputs
-import ./plan { Plan, Step, Tolerance }
+import ./plan { Plan, ChosenStep, Tolerance }
 import ./routes { Route }
 import ./sweep { Dip, Sweep }
 
@@ -35,15 +35,14 @@ pub fn NoScan.reason(self) -> Text {
   }
 }
 
-// `gain` is how many nanometers B's path gains on A's for each micrometer that the slide goes back,
-// and `gap` is how many it's longer by at the sweep's center.
+// `gap` is how many nanometers longer B's path is than A's, at the sweep's center.
 pub data Scan {
   detectors: (Name, Name),
   slide: Name,
   dip: Dip,
   tolerance: Tolerance,
-  chosen_step: Step,
-  gain: Int,
+  chosen_step: ChosenStep,
+  gain: Gain,
   gap: Int,
   sweep: Sweep,
 }
@@ -53,21 +52,13 @@ pub spec fn Scan.follows_advice(self, layout: Layout, a: Route, b: Route, move: 
   mount = layout.mounts.get(move.slide) else return false
   :slide(slide) = mount.part else return false
   @slide == mount.name
-    and @gain != 0
     and @gain == 2000 * (b.passes(move.slide) - a.passes(move.slide))
     and @gap == matching.gap_at(a, b, move.slide, slide, move.to.units)
-    and @sweep.is_around(
-      move.to.units,
-      slide.travel.units,
-      @gain.abs(),
-      @dip,
-      @tolerance,
-      @chosen_step,
-    )
+    and @sweep.is_around(move.to.units, slide.travel.units, @gain, @dip, @tolerance, @chosen_step)
     and not @could_skip_dip()
 }
 
-pub fn find(light: Light, comparison: Comparison, tolerance: Tolerance, step: Step) -> Scan {
+pub fn find(light: Light, comparison: Comparison, tolerance: Tolerance, step: ChosenStep) -> Scan {
   claim if succeeds {
     comparison is :paths(paths)
       and (paths.a, paths.b, paths.verdict) is (some(a), some(b), some(:matchable(move)))
@@ -97,11 +88,11 @@ pub fn find(light: Light, comparison: Comparison, tolerance: Tolerance, step: St
   (first, second) = outputs.find(light, a.legs[a.legs.size - 1].beam)
     else fail NoScan.no_detectors(all[paths.meeting].name)
   some(:matchable(move)) = paths.verdict else fail NoScan.no_slide
-  :slide(slide) = all[move.slide].part else panic("a verdict names a slide")
+  slide = move.slide_in(light.layout)
 
   passed = (a.legs + b.legs).map(leg => leg.mount) + first.mounts + second.mounts
   dip = Dip { color: ray_a.color, bandwidth: narrowest(light.layout, paths.source, passed) }
-  gain = (b.passes(move.slide) - a.passes(move.slide)) * lengths.per_slide_step
+  gain = matching.gain_of(a, b, move.slide) else panic("a slide that can match has a gain")
   scan = Scan {
     detectors: (all[first.detector].name, all[second.detector].name),
     slide: all[move.slide].name,
@@ -110,17 +101,17 @@ pub fn find(light: Light, comparison: Comparison, tolerance: Tolerance, step: St
     chosen_step: step,
     gain,
     gap: b.length() - a.length() + gain * (move.to - slide.position).units,
-    sweep: sweep.around(Slide { ..slide, position: move.to }, gain.abs(), dip, tolerance, step)
+    sweep: sweep.around(Slide { ..slide, position: move.to }, gain, dip, tolerance, step)
       else fail NoScan.too_narrow,
   }
 
-  if scan.could_skip_dip() { fail NoScan.too_coarse(step, dip.widest_step(gain.abs())) }
+  if scan.could_skip_dip() { fail NoScan.too_coarse(step, dip.widest_step(gain)) }
   scan
 }
 
 // The true match is as far from the center as the gap that's left there, and the tolerance.
 fn Scan.could_skip_dip(self) -> Bool {
-  @sweep.could_skip(@gain.abs(), @dip, @gap.abs() + @tolerance.units * 1000)
+  @sweep.could_skip(@gain, @dip, @gap.abs() + @tolerance.units * 1000)
 }
 
 // Of the source's bandwidth, and those of the filters among the mounts that its light has passed.
@@ -169,8 +160,8 @@ pub fn Scan.lines(self) -> List<Text> {
   [
     "Count coincidences between {@detectors.0} and {@detectors.1}.",
     "Bandwidth {mounts.short(@dip.bandwidth)} nm. Tolerance {mounts.short(@tolerance)} mm.{reminder}",
-    "The dip is {@dip.width_in_travel(@gain.abs())} µm wide in {@slide}'s travel.",
-    "Scan {@slide} from {first} to {last} mm: {@counted()}, {@sweep.step.units} µm apart.",
+    "The dip is {@dip.width_in_travel(@gain)} µm wide in {@slide}'s travel.",
+    "Scan {@slide} from {first} to {last} mm: {@counted()}, {@sweep.step} µm apart.",
   ]
 }
 

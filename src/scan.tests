@@ -481,7 +481,7 @@ test "on random tables, a step is refused just when a scan by it could miss the 
 
     some(:slide(slide)) =
       plan.layout.mounts.first_where(one => one.name == usual.slide)?.part else panic("it's there")
-    half = 2 * usual.sweep.step.units
+    half = 2 * usual.sweep.step
     for step in [1, half, half + 1, half + 2, 1 + rng.below(1000), 1000].filter(
       one => one <= 1000
     ) {
@@ -489,7 +489,7 @@ test "on random tables, a step is refused just when a scan by it could miss the 
       wished = Scan {
         ..usual,
         chosen_step: step,
-        sweep: sweep.around(centered, usual.gain.abs(), usual.dip, tolerance, step)
+        sweep: sweep.around(centered, usual.gain, usual.dip, tolerance, step)
           else panic("the dip is wide enough"),
       }
 
@@ -500,7 +500,7 @@ test "on random tables, a step is refused just when a scan by it could miss the 
       scan = find(light, compared, tolerance, step) catch reason {
         :too_coarse(_, widest) = reason else panic("there's a scan by the usual step")
         expect is_harmful and widest < step
-        expect find(light, compared, tolerance, widest).sweep.step.units == widest
+        expect find(light, compared, tolerance, widest).sweep.step == widest
         seen.increment(if is_cut { "cut and refused" } else { "refused" })
         continue
       }

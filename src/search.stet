@@ -36,17 +36,17 @@ pub fn find_way(beams: [Beam], stretches: [Stretch], first: Size, number: Int) -
     every way: List<Size> { not is_way(beams, stretches, first, way) }
   }
 
-  (steps, arrivals) = explore(beams, stretches, first, number)
-  proof exhausted_means_no_way(beams, stretches, first, steps)
+  (nodes, arrivals) = explore(beams, stretches, first, number)
+  proof exhausted_means_no_way(beams, stretches, first, nodes)
   wanted = arrivals.first_items(number)
-  way = steps_to(steps, try wanted.last()).map(step => steps[step].beam)
+  way = path_to(nodes, try wanted.last()).map(node => nodes[node].beam)
   Way { beams: way, number: wanted.size, has_more: arrivals.size > number }
 }
 
 // The search keeps its ways as a tree, so that they share their beginnings.
-type Step { beam: Size, previous: Size? }
+type Node { beam: Size, previous: Size? }
 
-// Returns the tree, and its steps that arrive, from the shortest. It looks for one more than
+// Returns the tree, and its nodes that arrive, from the shortest. It looks for one more than
 // `number`.
 //
 // This is Dijkstra's search, but a beam may be taken once for each way that's wanted.
@@ -55,70 +55,70 @@ fn explore(
   stretches: [Stretch],
   first: Size,
   number: Int,
-) -> (List<Step>, List<Size>) {
+) -> (List<Node>, List<Size>) {
   require first < beams.size, number >= 1
   proved require is_web(beams, stretches)
   claim is_tree(beams, stretches, first, result.0)
-  claim every step in result.1 {
-    step < result.0.size and stretches[result.0[step].beam].arrives
+  claim every node in result.1 {
+    node < result.0.size and stretches[result.0[node].beam].arrives
   }
 
   claim if result.1.is_empty() { is_exhausted(beams, stretches, first, result.0) }
 
-  var steps: List<Step> = [Step { beam: first, previous: none }]
+  var nodes: List<Node> = [Node { beam: first, previous: none }]
   var waiting = Heap<(Int, Size)>(), visits = List.filled(beams.size, 0)
   var arrivals = List<Size>()
   waiting.push((stretches[first].length, 0), (a, b) => a < b)
-  while arrivals.size <= number and waiting.pop((a, b) => a < b) is some((length, step)) {
+  while arrivals.size <= number and waiting.pop((a, b) => a < b) is some((length, node)) {
     // The tree only grows at its leaves.
-    invariant is_tree(beams, stretches, first, steps)
+    invariant is_tree(beams, stretches, first, nodes)
     invariant every count in visits { count >= 0 }
 
-    // No step is dropped until its beam has been taken, so an empty heap leaves nothing untried.
-    invariant every index, each in steps {
+    // No node is dropped until its beam has been taken, so an empty heap leaves nothing untried.
+    invariant every index, each in nodes {
       visits[each.beam] > 0 or any item in waiting.items() { item.1 == index }
     }
 
     invariant every index, count in visits {
-      if count > 0 and arrivals.is_empty() { is_explored(beams, stretches, steps, index) }
+      if count > 0 and arrivals.is_empty() { is_explored(beams, stretches, nodes, index) }
     }
 
-    beam = steps[step].beam
+    beam = nodes[node].beam
     if visits[beam] > number { continue }
     visits[beam] += 1
     if stretches[beam].arrives {
-      arrivals.push(step)
+      arrivals.push(node)
       continue
     }
 
     for at, next in beams[beam].next {
-      invariant every done in beams[beam].next[..at] { has_beam(steps, done) }
+      invariant every done in beams[beam].next[..at] { has_beam(nodes, done) }
 
-      waiting.push((length + stretches[next].length, steps.size), (a, b) => a < b)
-      steps.push(Step { beam: next, previous: step })
+      waiting.push((length + stretches[next].length, nodes.size), (a, b) => a < b)
+      nodes.push(Node { beam: next, previous: node })
     }
   }
 
-  (steps, arrivals)
+  (nodes, arrivals)
 }
 
-// The steps from the root of the tree to `last`.
-fn steps_to(steps: [Step], last: Size) -> List<Size> {
+// The nodes from the root of the tree to `last`.
+fn path_to(nodes: [Node], last: Size) -> List<Size> {
   claim result.size > 0 and result[result.size - 1] == last
   claim every i, index in result {
-    index < steps.size and steps[index].previous == if i == 0 { none } else { some(result[i - 1]) }
+    index < nodes.size and nodes[index].previous == if i == 0 { none } else { some(result[i - 1]) }
   }
 
   var backward = List<Size>(), at: Size? = last
   while at is some(index) {
     invariant if backward.is_empty() { at == last } else { backward[0] == last }
-    invariant every i, step in backward {
-      step < steps.size
-        and steps[step].previous == if i + 1 == backward.size { at } else { some(backward[i + 1]) }
+    invariant every i, node in backward {
+      node < nodes.size
+        and nodes[node].previous == if i + 1 == backward.size { at } else { some(backward[i + 1]) }
     }
 
     backward.push(index)
-    at = steps[index].previous
+    at = nodes[index].previous
   }
 
   backward.reversed()

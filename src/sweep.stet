@@ -1,8 +1,7 @@
 // The positions that a slide is stepped through, to find a dip that may be off by the tolerance.
-//
-// A `rate` is the nanometers of path difference that one micrometer of the slide's travel makes.
+import ./matching { Gain }
 import ./mounts { Bandwidth, Color, Mm, Slide }
-import ./plan { Step, Tolerance }
+import ./plan { ChosenStep, Tolerance }
 
 part proofs/sweep
 
@@ -27,27 +26,23 @@ spec fn covers(path: Int, dip: Dip, tolerance: Tolerance) -> Bool {
 
 pub type Micrometers = Decimal(1)
 
-pub fn Dip.width_in_travel(self, rate: Int) -> Micrometers {
-  require rate >= 1
-
+pub fn Dip.width_in_travel(self, gain: Gain) -> Micrometers {
   (top, bottom) = @width()
-  Micrometers.from_ratio(top, bottom * rate, :half_up) else panic("a dip is under 11 mm wide")
+  Micrometers.from_ratio(top, bottom * gain.abs(), :half_up) else panic("a dip is under 11 mm wide")
 }
 
 // Half of its width in the slide's travel, rounded down. With positions this many micrometers
 // apart, whatever lies between two of them is within a quarter of the width of one.
-pub fn Dip.widest_step(self, rate: Int) -> Int {
-  require rate >= 1
-
+pub fn Dip.widest_step(self, gain: Gain) -> Int {
   (top, bottom) = @width()
-  top / (2 * bottom * rate)
+  top / (2 * bottom * gain.abs())
 }
 
 // It takes `before` steps in front of `center` and `after` behind it, of the `wanted` on each side.
 // `past_front` and `past_back` are how far past each stop the farthest wanted position lies, or 0.
 pub data Sweep {
   center: Mm,
-  step: Mm,
+  step: Int,  // in whole micrometers, like the chosen step
   wanted: Int,
   before: Int,
   after: Int,
@@ -61,22 +56,20 @@ pub fn Sweep.count(self) -> Int { @before + 1 + @after }
 pub fn Sweep.position(self, index: Int) -> Mm {
   claim result.units == @micrometers_at(index)
 
-  @center + @step * (index - @before)
+  @center + Mm.units(@step * (index - @before))
 }
 
 pub spec fn Sweep.micrometers_at(self, index: Int) -> Int {
-  @center.units + @step.units * (index - @before)
+  @center.units + @step * (index - @before)
 }
 
 pub fn Sweep.is_cut_short(self) -> Bool { @past_front > 0 or @past_back > 0 }
 
 // Whether a match that's up to `farthest` nanometers of path from the center could be more than a
 // quarter of the dip's width from every position, wherever the stops are.
-pub fn Sweep.could_skip(self, rate: Int, dip: Dip, farthest: Int) -> Bool {
-  require rate >= 1
-
+pub fn Sweep.could_skip(self, gain: Gain, dip: Dip, farthest: Int) -> Bool {
   (top, bottom) = dip.width()
-  @step.units > dip.widest_step(rate) and 4 * farthest * bottom > top
+  @step > dip.widest_step(gain) and 4 * farthest * bottom > top
 }
 
 // The step is the chosen one, or else a quarter of the dip's width, rounded down. The fewest are
@@ -85,24 +78,24 @@ pub spec fn Sweep.is_around(
   self,
   center: Int,
   travel: Int,
-  rate: Int,
+  gain: Gain,
   dip: Dip,
   tolerance: Tolerance,
-  chosen: Step,
+  chosen: ChosenStep,
 ) -> Bool {
-  step = @step.units
   @center.units == center
-    and step >= 1
-    and dip.is_within_quarter(rate)
+    and @step >= 1
+    and dip.is_within_quarter(gain.abs())
     and (if chosen == 0 {
-      dip.is_within_quarter(step * rate) and not dip.is_within_quarter((step + 1) * rate)
+      dip.is_within_quarter(@step * gain.abs())
+        and not dip.is_within_quarter((@step + 1) * gain.abs())
     } else {
-      step == chosen
+      @step == chosen
     })
-    and covers(@wanted * step * rate, dip, tolerance)
-    and not covers((@wanted - 1) * step * rate, dip, tolerance)
-    and keeps_all_that_fit(@before, @wanted, step, center, @past_front.units)
-    and keeps_all_that_fit(@after, @wanted, step, travel - center, @past_back.units)
+    and covers(@wanted * @step * gain.abs(), dip, tolerance)
+    and not covers((@wanted - 1) * @step * gain.abs(), dip, tolerance)
+    and keeps_all_that_fit(@before, @wanted, @step, center, @past_front.units)
+    and keeps_all_that_fit(@after, @wanted, @step, travel - center, @past_back.units)
 }
 
 spec fn keeps_all_that_fit(kept: Int, wanted: Int, step: Int, room: Int, past: Int) -> Bool {
@@ -117,23 +110,28 @@ spec fn keeps_all_that_fit(kept: Int, wanted: Int, step: Int, room: Int, past: I
 
 // The sweep around where the slide stands, or none if a quarter of the dip's width is under a
 // micrometer of travel.
-pub fn around(slide: Slide, rate: Int, dip: Dip, tolerance: Tolerance, chosen: Step) -> Sweep? {
-  require rate >= 1
-  claim (result is none) == not dip.is_within_quarter(rate)
+pub fn around(
+  slide: Slide,
+  gain: Gain,
+  dip: Dip,
+  tolerance: Tolerance,
+  chosen: ChosenStep,
+) -> Sweep? {
+  claim (result is none) == not dip.is_within_quarter(gain.abs())
   claim if result is some(sweep) {
-    sweep.is_around(slide.position.units, slide.travel.units, rate, dip, tolerance, chosen)
+    sweep.is_around(slide.position.units, slide.travel.units, gain, dip, tolerance, chosen)
   }
 
   (top, bottom) = dip.width()
-  quarter = top / (4 * bottom * rate)
+  quarter = top / (4 * bottom * gain.abs())
   if quarter == 0 { return none }
 
   step: Int = if chosen == 0 { quarter } else { chosen }
-  wanted = (tolerance.units * 1000 * bottom + 2 * top).ceil_div(step * rate * bottom)
+  wanted = (tolerance.units * 1000 * bottom + 2 * top).ceil_div(step * gain.abs() * bottom)
   (to_front, to_back) = (slide.position.units, slide.travel.units - slide.position.units)
   Sweep {
     center: slide.position,
-    step: Mm.units(step),
+    step,
     wanted,
     before: min(wanted, to_front / step),
     after: min(wanted, to_back / step),

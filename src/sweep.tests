@@ -9,7 +9,7 @@ fn usual(position: Position, travel: Travel, bandwidth: Bandwidth = 10) -> Sweep
 
 test "a sweep takes the same number of whole steps to each side" {
   sweep = usual(65.131, 100) else panic("there's a step")
-  expect sweep.count() == 687 and sweep.step == 0.003 and not sweep.is_cut_short()
+  expect sweep.count() == 687 and sweep.step == 3 and not sweep.is_cut_short()
   expect [0, 343, 686].map(index => sweep.position(index)) == [64.102, 65.131, 66.160]
 }
 
@@ -26,7 +26,7 @@ test "a slide with less travel than a step has one position" {
   expect usual(0.001, 0.002)?.positions() == [0.001]
 }
 
-expect usual(50, 100, 36.085)?.step == 0.001 and usual(50, 100, 36.086) is none
+expect usual(50, 100, 36.085)?.step == 1 and usual(50, 100, 36.086) is none
 
 test "a width is given in the slide's travel, to a tenth of a micrometer" {
   expect Dip { color: :infrared, bandwidth: 10 }.width_in_travel(2000) == 14.4
@@ -43,9 +43,9 @@ test "a sweep is the one that's worked out by hand" (
   passes: Passes,
   dip: Dip,
   tolerance: Tolerance,
-  typed: Step,
+  typed: ChosenStep,
 ) {
-  chosen: Step = each(0, typed)
+  chosen: ChosenStep = each(0, typed)
   width = 44 * dip.color.nanometers.pow(2) * 1000 / 100
   micrometer = 1000 * dip.bandwidth.units
   var step = 0, steps = 0

@@ -2,8 +2,8 @@
 part of sweep
 
 // The gap goes through 0 between the first position and the last, if it's `miss` at the center.
-pub spec fn Sweep.spans(self, gain: Int, miss: Int) -> Bool {
-  (first, last) = (miss - gain * @step.units * @before, miss + gain * @step.units * @after)
+pub spec fn Sweep.spans(self, gain: Gain, miss: Int) -> Bool {
+  (first, last) = (miss - gain * @step * @before, miss + gain * @step * @after)
   min(first, last) <= 0 <= max(first, last)
 }
 
@@ -12,17 +12,16 @@ pub proof fn comes_near(
   sweep: Sweep,
   center: Int,
   travel: Int,
-  gain: Int,
+  gain: Gain,
   dip: Dip,
   tolerance: Tolerance,
-  chosen: Step,
+  chosen: ChosenStep,
   farthest: Int,
   miss: Int,
 ) {
-  require gain != 0,
-    sweep.is_around(center, travel, gain.abs(), dip, tolerance, chosen),
+  require sweep.is_around(center, travel, gain, dip, tolerance, chosen),
     not sweep.is_cut_short() or sweep.spans(gain, miss),
-    not sweep.could_skip(gain.abs(), dip, farthest)
+    not sweep.could_skip(gain, dip, farthest)
   require miss.abs() <= farthest <= tolerance.units * 1000 + gain.abs()
   claim any index in 0..sweep.before + 1 + sweep.after {
     dip.is_within_quarter((miss + gain * (sweep.micrometers_at(index) - center)).abs())
@@ -34,7 +33,7 @@ pub proof fn comes_near(
   }
 
   // The nearest position is at most half a stride away, and a stride is at most half the width.
-  stride = sweep.step.units * gain.abs()
+  stride = sweep.step * gain.abs()
   (top, bottom) = dip.width()
   prove 2 * stride * bottom <= top
   is_in_front = (miss > 0) == (gain > 0)
