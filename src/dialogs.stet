@@ -7,6 +7,7 @@ import ./glyphs
 import ./keys
 import ./mounts
 import ./report
+import ./scan_text
 
 const help: Str = embed "help.txt"
 
@@ -42,9 +43,9 @@ fn report_list(app: App) {
 
 fn scan_page(app: App) {
   warning = Style { color: :red, bold: true }
-  scan = app.scan() catch no_scan { return ui.text(no_scan.reason(), style: warning) }
-  for line in scan.lines() { ui.text(line) }
-  for line in scan.warnings() { ui.text(line, style: warning) }
+  scan = app.scan() catch no_scan { return ui.text(scan_text.reason(no_scan), style: warning) }
+  for line in scan_text.lines(scan) { ui.text(line) }
+  for line in scan_text.warnings(scan) { ui.text(line, style: warning) }
 }
 
 // The dialog's title, and the line above its input.

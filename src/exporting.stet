@@ -2,6 +2,7 @@
 import io
 import ./app { App, Notice }
 import ./options { Options }
+import ./scan_text
 import ./sheets { Sheet }
 
 // While a mount is carried, the screen shows holes that the plan doesn't have yet.
@@ -17,7 +18,10 @@ pub fn export_sheet(options: Options, app: App, sheet: Sheet) -> Notice {
       and last holds_other_work(target, sheet) returned false
   }
 
-  draft = draft_of(app, sheet) catch no_scan { return :refused("Not exported: {no_scan.reason()}") }
+  draft = draft_of(app, sheet) catch no_scan {
+    return :refused("Not exported: {scan_text.reason(no_scan)}")
+  }
+
   path = options.path_of(sheet)
   if write(options, sheet, path, draft.contents) is some(reason) {
     return :refused("Not exported: {reason}")
@@ -49,8 +53,8 @@ fn draft_of(app: App, sheet: Sheet) -> Draft {
       scan = app.scan()
       Draft {
         contents: sheets.scan_to_csv(scan),
-        counted: scan.counted(),
-        warnings: scan.warnings(),
+        counted: scan_text.counted(scan),
+        warnings: scan_text.warnings(scan),
       }
     }
   }

@@ -1,11 +1,10 @@
 // The scan of the advised slide that finds the dip in two detectors' coincidences.
-import ./comparison { Comparison }
+import ./comparison { Comparison, Paths }
 import ./layout { Layout }
-import ./lengths
 import ./light { Light }
 import ./matching { Gain, Move }
 import ./mounts { Bandwidth, Mm, Name, Slide }
-import ./outputs
+import ./outputs { Output }
 import ./plan { Plan, ChosenStep, Tolerance }
 import ./routes { Route }
 import ./sweep { Dip, Sweep }
@@ -21,19 +20,6 @@ pub type NoScan =
   | no_slide
   | too_narrow
   | too_coarse(step: Int, widest: Int)
-
-pub fn NoScan.reason(self) -> Text {
-  match self {
-    :not_met => "A and B must both reach the meeting point."
-    :not_together => "A and B must enter a splitter by two faces, and leave it together."
-    :two_colors => "A and B differ in color."
-    :no_detectors(splitter) => "Each way out of {splitter} needs its own detector."
-    :no_slide => "No slide can match the paths."
-    :too_narrow => "The dip is too narrow to scan. Narrow the bandwidth."
-    :too_coarse(step, widest) =>
-      "A step of {step} µm could miss the dip. Set it to {widest} µm or less."
-  }
-}
 
 // `gap` is how many nanometers longer B's path is than A's, at the sweep's center.
 pub data Scan {
@@ -74,49 +60,65 @@ pub fn find(light: Light, comparison: Comparison, tolerance: Tolerance, step: Ch
 
   :paths(paths) = comparison else fail NoScan.not_met
   (some(a), some(b)) = (paths.a?.route, paths.b?.route) else fail NoScan.not_met
-  all = light.layout.mounts
-  (ray_a, ray_b) = (a.arrival(light), b.arrival(light))
-  if all[paths.meeting].part is not :splitter(_)
-      or ray_a.heading == ray_b.heading
-      or paths.parting is not none {
-    fail NoScan.not_together
-  }
-
-  if ray_a.color != ray_b.color { fail NoScan.two_colors }
+  if not leave_together(light, paths, a, b) { fail NoScan.not_together }
+  if a.arrival(light).color != b.arrival(light).color { fail NoScan.two_colors }
 
   // From here on, B's light is in the same beams as A's.
-  (first, second) = outputs.find(light, a.legs[a.legs.size - 1].beam)
-    else fail NoScan.no_detectors(all[paths.meeting].name)
+  ways_out = outputs.find(light, a.legs[a.legs.size - 1].beam)
+    else fail NoScan.no_detectors(light.layout.mounts[paths.meeting].name)
   some(:matchable(move)) = paths.verdict else fail NoScan.no_slide
-  slide = move.slide_in(light.layout)
+  setup = Setup { source: paths.source, a, b, ways_out, move }
+  scan = setup.scan(light, tolerance, step) else fail NoScan.too_narrow
+  if scan.could_skip_dip() {
+    fail NoScan.too_coarse(step, scan.dip.widest_step(scan.gain))
+  }
 
-  passed = (a.legs + b.legs).map(leg => leg.mount) + first.mounts + second.mounts
-  dip = Dip { color: ray_a.color, bandwidth: narrowest(light.layout, paths.source, passed) }
-  gain = matching.gain_of(a, b, move.slide) else panic("a slide that can match has a gain")
-  scan = Scan {
-    detectors: (all[first.detector].name, all[second.detector].name),
-    slide: all[move.slide].name,
+  scan
+}
+
+// They enter a splitter by two faces, and share its ways out.
+fn leave_together(light: Light, paths: Paths, a: Route, b: Route) -> Bool {
+  light.layout.mounts[paths.meeting].part is :splitter(_)
+    and a.arrival(light).heading != b.arrival(light).heading
+    and paths.parting is none
+}
+
+// Two routes whose photons can interfere, the ways on to their detectors, and the move that matches
+// them.
+type Setup { source: Size, a: read Route, b: read Route, ways_out: (Output, Output), move: Move }
+
+// It's none if the dip is too narrow for any step.
+fn Setup.scan(self, light: Light, tolerance: Tolerance, step: ChosenStep) -> Scan? {
+  claim if result is some(scan) {
+    scan.sweep.is_around(
+      @move.to.units,
+      @move.slide_in(light.layout).travel.units,
+      scan.gain,
+      scan.dip,
+      tolerance,
+      step,
+    )
+  }
+
+  (all, slide) = (light.layout.mounts, @move.slide_in(light.layout))
+  dip = Dip { color: @a.arrival(light).color, bandwidth: @narrowest_bandwidth(light.layout) }
+  gain = matching.gain_of(@a, @b, @move.slide) else panic("a slide that can match has a gain")
+  Scan {
+    detectors: (all[@ways_out.0.detector].name, all[@ways_out.1.detector].name),
+    slide: all[@move.slide].name,
     dip,
     tolerance,
     chosen_step: step,
     gain,
-    gap: b.length() - a.length() + gain * (move.to - slide.position).units,
-    sweep: sweep.around(Slide { ..slide, position: move.to }, gain, dip, tolerance, step)
-      else fail NoScan.too_narrow,
+    gap: @b.length() - @a.length() + gain * (@move.to - slide.position).units,
+    sweep: try sweep.around(Slide { ..slide, position: @move.to }, gain, dip, tolerance, step),
   }
-
-  if scan.could_skip_dip() { fail NoScan.too_coarse(step, dip.widest_step(gain)) }
-  scan
 }
 
-// The true match is as far from the center as the gap that's left there, and the tolerance.
-fn Scan.could_skip_dip(self) -> Bool {
-  @sweep.could_skip(@gain, @dip, @gap.abs() + @tolerance.units * 1000)
-}
-
-// Of the source's bandwidth, and those of the filters among the mounts that its light has passed.
-fn narrowest(layout: Layout, source: Size, passed: [Size]) -> Bandwidth {
-  var least = layout.mounts[source].part.bandwidth() else panic("a source has a bandwidth")
+// Of the source's bandwidth, and those of the filters that its light passes on its way.
+fn Setup.narrowest_bandwidth(self, layout: Layout) -> Bandwidth {
+  var least = layout.mounts[@source].part.bandwidth() else panic("a source has a bandwidth")
+  passed = (@a.legs + @b.legs).map(leg => leg.mount) + @ways_out.0.mounts + @ways_out.1.mounts
   for index in passed {
     if layout.mounts[index].part is :filter(filter) and filter.bandwidth < least {
       least = filter.bandwidth
@@ -124,6 +126,11 @@ fn narrowest(layout: Layout, source: Size, passed: [Size]) -> Bandwidth {
   }
 
   least
+}
+
+// The true match is as far from the center as the gap that's left there, and the tolerance.
+fn Scan.could_skip_dip(self) -> Bool {
+  @sweep.could_skip(@gain, @dip, @gap.abs() + @tolerance.units * 1000)
 }
 
 // How many nanometers longer B's path is than A's, with the slide at this position.
@@ -152,33 +159,4 @@ pub spec fn Scan.finds_dip(self, layout: Layout, a: Route, b: Route, index: Size
         }
       }
     }
-}
-
-pub fn Scan.lines(self) -> List<Text> {
-  (first, last) = (@sweep.position(0), @sweep.position(@sweep.count() - 1))
-  reminder = if @chosen_step == 0 { "" } else { " Step set to {@chosen_step} µm." }
-  [
-    "Count coincidences between {@detectors.0} and {@detectors.1}.",
-    "Bandwidth {mounts.short(@dip.bandwidth)} nm. Tolerance {mounts.short(@tolerance)} mm.{reminder}",
-    "The dip is {@dip.width_in_travel(@gain)} µm wide in {@slide}'s travel.",
-    "Scan {@slide} from {first} to {last} mm: {@counted()}, {@sweep.step} µm apart.",
-  ]
-}
-
-pub fn Scan.counted(self) -> Text {
-  count = @sweep.count()
-  if count == 1 { "1 position" } else { "{count} positions" }
-}
-
-pub fn Scan.warnings(self) -> List<Text> {
-  var all = List<Text>()
-  if @sweep.past_front > 0 {
-    all.push("CUT SHORT by {@sweep.past_front} mm at the front stop.")
-  }
-
-  if @sweep.past_back > 0 {
-    all.push("CUT SHORT by {@sweep.past_back} mm at the back stop.")
-  }
-
-  all
 }

@@ -7,6 +7,7 @@ import ./comparison { Paths }
 import ./mounts { Color, Filter, Glass, Nm, Part, Source }
 import ./optics { Ray }
 import ./plan { Plan }
+import ./scan_text
 import ./sheets
 import ./typing { Desk, right, with_example }
 
@@ -433,13 +434,13 @@ test "on random tables, the page is as worked out by hand, and tracing again giv
         continue
       }
 
-      expect by_hand(light, paths) == scan.lines()[..2]
+      expect by_hand(light, paths) == scan_text.lines(scan)[..2]
       seen.increment("scan")
       sheet = sheets.scan_to_csv(scan)
       expect sheets.Sheet.scan.is_form_of(sheet)
       rows = sheet.lines()[1..].map(row => "{row}")
       (first, last) = (rows[0].cut(',').0, rows[rows.size - 1].cut(',').0)
-      expect scan.lines()[3].contains("from {first} to {last} mm: {rows.size} positions")
+      expect scan_text.lines(scan)[3].contains("from {first} to {last} mm: {rows.size} positions")
       for at in [0, rows.size / 3, rows.size - 1] { expect_true_delay(plan, scan, rows[at]) }
     }
   }
