@@ -1,56 +1,71 @@
-// Changes to one mount's name and settings, and the numbers that are typed for them or for the
-// plan. Each returns the new value, or fails with why not.
+// Changes to the name and the settings of a mount, and to the settings of the plan. Each returns
+// the new value, or fails with why not.
 import ./mounts {
   Bandwidth, Color, Filter, Glass, Mm, Mount, Name, Nm, Slide, Source, Thickness, Travel,
 }
-import ./plan { ChosenStep, Tolerance }
+import ./plan { ChosenStep, Plan, Tolerance }
 
 pub data Rejected { reason: Text }
 
+// Whose setting a field is: the selected mount's, or the whole plan's.
+pub type Owner = mount | plan
+
 // What can be typed in.
-pub table Field | title: Str {
-  label         | "Name"
-  thickness     | "Thickness in mm"
-  position      | "Position in mm"
-  travel        | "Travel in mm"
-  bandwidth     | "Bandwidth in nm"
+pub table Field | owner: Owner | title: Str {
+  label         | :mount       | "Name"
+  thickness     | :mount       | "Thickness in mm"
+  position      | :mount       | "Position in mm"
+  travel        | :mount       | "Travel in mm"
+  bandwidth     | :mount       | "Bandwidth in nm"
+  tolerance     | :plan        | "Tolerance in mm"
+  step          | :plan        | "Step in µm (0 for automatic)"
 }
 
-// The field's present value, or none if this kind of mount doesn't have it.
-pub fn value_of(mount: Mount, field: Field) -> Text? {
-  match (field, mount.part) {
-    (:label, _) => "{mount.name}"
-    (:thickness, :splitter(glass) | :glass(glass)) => mounts.short(glass.thickness)
-    (:thickness, :filter(filter)) => mounts.short(filter.thickness)
-    (:position, :slide(slide)) => mounts.short(slide.position)
-    (:travel, :slide(slide)) => mounts.short(slide.travel)
-    (:bandwidth, part) => mounts.short(try part.bandwidth())
+// The field's present value, or none if it's a mount's, and no mount that has it is selected.
+pub fn value_of(plan: Plan, selected: Mount?, field: Field) -> Text? {
+  match (field, selected?.part) {
+    (:label, _) => "{try selected?.name}"
+    (:thickness, some(:splitter(glass) | :glass(glass))) => mounts.short(glass.thickness)
+    (:thickness, some(:filter(filter))) => mounts.short(filter.thickness)
+    (:position, some(:slide(slide))) => mounts.short(slide.position)
+    (:travel, some(:slide(slide))) => mounts.short(slide.travel)
+    (:bandwidth, some(part)) => mounts.short(try part.bandwidth())
+    (:tolerance, _) => mounts.short(plan.tolerance)
+    (:step, _) => "{plan.chosen_step}"
     else => none
   }
 }
 
-pub fn with_value(mount: Mount, field: Field, typed: Str) -> Mount {
-  require value_of(mount, field) is not none
-
-  if field is :label {
-    name = Name.of(typed.trim())
-      else fail Rejected { reason: "Use a letter, then up to 11 letters, digits, - or _." }
-    return Mount { ..mount, name }
-  }
-
-  part: mounts.Part = match mount.part {
-    :source(source) => :source(Source { ..source, bandwidth: read_bandwidth(typed) })
-    :splitter(_) => :splitter(Glass { thickness: read_thickness(typed) })
-    :glass(_) => :glass(Glass { thickness: read_thickness(typed) })
-    :filter(filter) if field is :bandwidth =>
-      :filter(Filter { ..filter, bandwidth: read_bandwidth(typed) })
-    :filter(filter) => :filter(Filter { ..filter, thickness: read_thickness(typed) })
-    :slide(slide) if field is :travel => :slide(with_travel(slide, read_number<Mm>(typed)))
-    :slide(slide) => :slide(with_position(slide, read_number<Mm>(typed)))
-    :mirror | :detector | :block => panic("these have no numbers to set")
+pub fn mount_with_value(mount: Mount, field: Field, typed: Str) -> Mount {
+  part: mounts.Part = match (field, mount.part) {
+    (:label, _) => return Mount { ..mount, name: read_name(typed) }
+    (:thickness, :splitter(_)) => :splitter(Glass { thickness: read_thickness(typed) })
+    (:thickness, :glass(_)) => :glass(Glass { thickness: read_thickness(typed) })
+    (:thickness, :filter(filter)) => :filter(Filter { ..filter, thickness: read_thickness(typed) })
+    (:position, :slide(slide)) => :slide(with_position(slide, read_number<Mm>(typed)))
+    (:travel, :slide(slide)) => :slide(with_travel(slide, read_number<Mm>(typed)))
+    (:bandwidth, :source(source)) => :source(Source { ..source, bandwidth: read_bandwidth(typed) })
+    (:bandwidth, :filter(filter)) => :filter(Filter { ..filter, bandwidth: read_bandwidth(typed) })
+    else => panic("a mount is only asked for a field that it has")
   }
 
   Mount { ..mount, part }
+}
+
+pub fn plan_with_value(plan: Plan, field: Field, typed: Str) -> Plan {
+  var changed = copy plan
+  match field {
+    :tolerance => changed.tolerance = read_tolerance(typed)
+    :step => changed.chosen_step = read_step(typed)
+    else => panic("the plan is only asked for a field that it has")
+  }
+
+  changed
+}
+
+fn read_name(typed: Str) -> Name {
+  Name.of(typed.trim())
+    else fail Rejected { reason: "Use a letter, then up to 11 letters, digits, - or _." }
 }
 
 // An Austrian writes 12,7.
@@ -68,11 +83,11 @@ fn read_bandwidth(typed: Str) -> Bandwidth {
   Bandwidth.of(read_number<Nm>(typed)) else fail Rejected { reason: "A bandwidth is 0.1 to 50 nm." }
 }
 
-pub fn read_tolerance(typed: Str) -> Tolerance {
+fn read_tolerance(typed: Str) -> Tolerance {
   Tolerance.of(read_number<Mm>(typed)) else fail Rejected { reason: "A tolerance is 0 to 100 mm." }
 }
 
-pub fn read_step(typed: Str) -> ChosenStep {
+fn read_step(typed: Str) -> ChosenStep {
   rejected = Rejected { reason: "A step is a whole number from 0 to 1000 µm." }
   ChosenStep.of(typed.trim().to_int() else fail rejected) else fail rejected
 }

@@ -15,10 +15,14 @@ part proofs/app
 
 pub type Notice = done(Text) | warned(Text) | refused(Text)
 
-// A field of the selected mount, or the plan's tolerance or step.
-pub type Question = field(Field) | tolerance | step
-
-pub data Prompt { question: Question, typed: Text = "", problem: Text? = none }
+// A question for a field's new value. `subject` names whose field it is.
+pub data Prompt {
+  field: Field,
+  subject: Text,
+  present: Text,
+  typed: Text = "",
+  problem: Text? = none,
+}
 
 // Something to read, over the table.
 pub type Page = help | report | scan
@@ -218,40 +222,39 @@ pub fn App.nudge(edit self, distance: Mm) {
   @change_selected(adjusting.nudged(mount, distance) catch e { return @refuse(e.reason) })
 }
 
-// Asks for the first of these fields that the selected mount has.
+// Asks for the first of these fields that the plan or the selected mount has.
 pub fn App.ask(edit self, fields: [Field]) {
-  mount = @selected() else return @refuse(no_mount)
-  field = fields.first_where(each => adjusting.value_of(mount, each) is not none)
-    else return @refuse("{mount.name} has no such setting.")
-  @prompt = Prompt { question: :field(field) }
-}
+  selected = @selected()
+  for field in fields {
+    present = adjusting.value_of(@plan.value, selected, field) else continue
+    subject = if field.owner is :mount and selected is some(mount) {
+      "{mount.name}"
+    } else {
+      "Layout"
+    }
 
-pub fn App.ask_tolerance(edit self) { @prompt = Prompt { question: :tolerance } }
-pub fn App.ask_step(edit self) { @prompt = Prompt { question: :step } }
+    @prompt = Prompt { field, subject, present }
+    return
+  }
+
+  mount = selected else return @refuse(no_mount)
+  @refuse("{mount.name} has no such setting.")
+}
 
 // An empty answer keeps the old value, and a bad one leaves the question open.
 pub fn App.answer(edit self) {
   prompt = @prompt.take() else return
   if prompt.typed.is_blank() { return }
-  @set(prompt.question, prompt.typed) catch e { @prompt = Prompt { ..prompt, problem: e.reason } }
+  @set(prompt.field, prompt.typed) catch e { @prompt = Prompt { ..prompt, problem: e.reason } }
 }
 
-fn App.set(edit self, question: Question, typed: Str) {
-  match question {
-    :field(field) => {
+fn App.set(edit self, field: Field, typed: Str) {
+  match field.owner {
+    :mount => {
       mount = @selected() else panic("the cursor stays put while a prompt is open")
-      @change_selected(adjusting.with_value(mount, field, typed))
+      @change_selected(adjusting.mount_with_value(mount, field, typed))
     }
-    :tolerance => {
-      var changed = copy @plan.value
-      changed.tolerance = adjusting.read_tolerance(typed)
-      @commit(changed)
-    }
-    :step => {
-      var changed = copy @plan.value
-      changed.chosen_step = adjusting.read_step(typed)
-      @commit(changed)
-    }
+    :plan => @commit(adjusting.plan_with_value(@plan.value, field, typed))
   }
 }
 

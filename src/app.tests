@@ -73,7 +73,7 @@ test "a bandwidth, a tolerance or a step changes no beam, length, verdict or cho
   app.set(:step, "{step}")
   for _ in app.plan.layout.mounts {
     app.jump(is_backward: false)
-    if app.selected()?.part.bandwidth() is not none { app.set(:field(:bandwidth), "{bandwidth}") }
+    if app.selected()?.part.bandwidth() is not none { app.set(:bandwidth, "{bandwidth}") }
   }
 
   expect app.plan.tolerance == tolerance and app.plan.layout.mounts[0].part.bandwidth() == bandwidth

@@ -1,18 +1,16 @@
 // The boxes that open over the table. Each takes every key until it's closed.
 import extra/term_ui as ui
 import extra/tui { Style }
-import ./adjusting
-import ./app { App, Question }
+import ./app { App }
 import ./glyphs
 import ./keys
-import ./mounts
 import ./report
 import ./scan_text
 
 const help: Str = embed "help.txt"
 
 pub fn show(edit app: App) {
-  if app.prompt?.question is some(question) { prompt_dialog(edit app, question) }
+  prompt_dialog(edit app)
   page = app.page else return
   title = match page {
     :help => "Keys"
@@ -48,24 +46,11 @@ fn scan_page(app: App) {
   for line in scan_text.warnings(scan) { ui.text(line, style: warning) }
 }
 
-// The dialog's title, and the line above its input.
-fn describe(app: App, question: Question) -> (Text, Text) {
-  match question {
-    :field(field) => {
-      mount = app.selected() else panic("the cursor stays put while a prompt is open")
-      present = adjusting.value_of(mount, field) else panic("it's only asked for what it has")
-      ("{mount.name}", "{field.title}, now {present}:")
-    }
-    :tolerance => ("Layout", "Tolerance in mm, now {mounts.short(app.plan.tolerance)}:")
-    :step => ("Layout", "Step in µm (0 for automatic), now {app.plan.chosen_step}:")
-  }
-}
-
-fn prompt_dialog(edit app: App, question: Question) {
-  (title, label) = describe(app, question)
+fn prompt_dialog(edit app: App) {
+  title = app.prompt?.subject else return
   ui.dialog("prompt", title, width: :fixed(58), () => {
     edit prompt = app.prompt else return
-    ui.label(label)
+    ui.label("{prompt.field.title}, now {prompt.present}:")
     is_entered = ui.text_input("value", edit prompt.typed)
     if prompt.problem is some(problem) { ui.text(problem, style: Style { color: :red }) }
     ui.label("Enter sets it, and Esc leaves it.", style: glyphs.faint)

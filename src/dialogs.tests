@@ -10,6 +10,12 @@ test "a mount is renamed, and what's typed isn't taken for commands" {
   expect desk.press("\x1b").contains("quix: detector") and desk.app.prompt is none
 }
 
+test "a prompt is titled by its mount, or by the layout wherever the cursor is" {
+  (key, title) = each(("n", "T1"), ("v", "T1"), ("l", "T1"), ("o", "Layout"), ("I", "Layout"))
+  var desk = Desk([])
+  expect desk.press("t" + key).contains("╭ {title} ─")
+}
+
 test "a thickness takes a point or a comma, and an empty answer keeps it" {
   var desk = Desk([])
   desk.press(each("s", "f", "g"))

@@ -67,8 +67,8 @@ fn handle_empty_handed(edit app: App) {
   if ui.is_pressed(:char('n')) { app.ask([:label]) }
   if ui.is_pressed(:char('v')) { app.ask([:thickness, :position]) }
   if ui.is_pressed(:char('l')) { app.ask([:travel, :bandwidth]) }
-  if ui.is_pressed(:char('o')) { app.ask_tolerance() }
-  if ui.is_pressed(:char('I')) { app.ask_step() }
+  if ui.is_pressed(:char('o')) { app.ask([:tolerance]) }
+  if ui.is_pressed(:char('I')) { app.ask([:step]) }
   if ui.is_pressed(:char('c')) { app.recolor(is_photon_b: false) }
   if ui.is_pressed(:char('C')) { app.recolor(is_photon_b: true) }
   if ui.is_pressed(:char('+')) { app.nudge(1) }

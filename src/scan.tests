@@ -412,7 +412,7 @@ fn expect_true_delay(plan: Plan, scan: Scan, row: Str) {
   index = plan.layout.mounts.find_where(one => one.name == scan.slide) else panic("it's there")
   mount = plan.layout.mounts[index]
   var moved = copy plan
-  moved.replace(index, adjusting.with_value(mount, :position, position))
+  moved.replace(index, adjusting.mount_with_value(mount, :position, position))
   :paths(Paths { a: some(a), b: some(b), .. }) =
     App(moved).comparison.value else panic("both arrive")
   picoseconds = F64(b.route.length() - a.route.length()) / 299_792.458
