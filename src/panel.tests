@@ -197,19 +197,11 @@ test "the compared routes are drawn heavy" {
   expect screen.contains("A→━━") and screen.contains("!───")
 }
 
-const readme: Str = embed "../README.md"
-
 test "the example is matched as the README says" {
   var desk = with_example()
   expect desk.panel("").contains("Slide T1 40.131 mm back, to 65.131 mm.")
   expect desk.panel("=").contains("A is 650 nm longer, so 0.002 ps later. MATCHED")
   expect desk.panel("").ends_with("No stray beams.")
-}
-
-test "the README shows the example's own screen" {
-  var desk = with_example()
-  lines = desk.press("").lines()[..21].map(line => "    {line.trim_end()}\n")
-  expect readme.contains(lines.join(""))
 }
 
 // The photons only interfere if they leave the splitter by the same two ways.

@@ -171,6 +171,12 @@ test "a cube isn't enlarged or turned so that its corner is in a neighbor, or pa
   expect desk.press("r").contains("BS1 stays as it is: it would hang over the table's edge.")
 }
 
+test "a large cube with a neighbor makes a quarter turn only while it's carried" {
+  var desk = Desk([mount("M1", 4, 9, 0, :mirror), mount("BS1", 3, 9, 2, cube_of(25))])
+  expect desk.press(each("r", "R")).contains("BS1 stays as it is: it would overlap M1.")
+  expect desk.press(" rr ").contains("BS1: splitter on hole 3,9, facing 135°")
+}
+
 test "a beam crosses a hole beside a large cube, and the cube has one screw" {
   var desk = Desk([bench.source(), mount("BS1", 6, 11, 8, cube_of(25))])
   expect desk.app.light.describe(0) == "810 nm from 3,10 → LEAVES THE TABLE at 24,10"
